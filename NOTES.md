@@ -1,0 +1,19 @@
+# Notes
+
+## Open questions
+SPEC.md leaves these open. Each line says what the package does until the desk decides otherwise.
+
+- **What is the desk's symbol format?** None is given, so it's `ACME1:2027-01-15:C:42.500`: the root, the expiry, C or P, and the strike in dollars with three places.
+- **What does the feed say on the wire?** None is given, so the package sends `SUBSCRIBE`, and the feed answers with a symbol on each line and then `END`. That is one whole listing, and not a stream of prices.
+- **Where does a root go that ends in a digit, but isn't in the table?** It parses, so it gets a chain. The chain is marked unlisted and has no underlying, since after a merger ACME2 may not belong to ACME at all.
+- **May the table name an adjusted root as an underlying?** No. That would file one root under its sibling, so the whole table is refused. After a second merger, the desk has to update the older rows. This also means that no underlying's name can end in a digit.
+- **What is a deliverable?** The desk's own words, such as `150 ACME`. The package keeps them, and doesn't read them.
+
+## Rules that must always hold
+1. Formatting a parsed symbol gives back the text that the feed sent.
+2. A strike is a whole number of tenths of a cent, and is never rounded.
+3. An adjusted root resolves to the underlying that the table names, and never to a sibling root.
+4. Every contract that parses is in exactly one chain, at one strike and expiry.
+5. A chain never pairs a call and a put that have different deliverables.
+6. Every symbol that doesn't parse is collected, with a reason.
+7. A listing that the feed didn't finish is never taken for a whole one.
