@@ -3,3 +3,7 @@
 pub module
 
 must be proved
+
+import ./src/strikes
+
+pub type Strike = strikes.Strike
