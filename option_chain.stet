@@ -5,5 +5,13 @@ pub module
 must be proved
 
 import ./src/strikes
+import ./src/symbols
 
+pub type Symbol = symbols.Symbol
+pub type SymbolError = symbols.SymbolError
+pub type Root = symbols.Root
+pub type Side = symbols.Side
 pub type Strike = strikes.Strike
+
+// Formats a strike as a symbol does, so 42_500 is "42.500".
+pub fn strike_text(strike: Strike) -> Text { strikes.strike_text(strike) }
