@@ -4,6 +4,7 @@ pub module
 
 must be proved
 
+import ./src/adjustments
 import ./src/strikes
 import ./src/symbols
 
@@ -12,6 +13,12 @@ pub type SymbolError = symbols.SymbolError
 pub type Root = symbols.Root
 pub type Side = symbols.Side
 pub type Strike = strikes.Strike
+
+pub type AdjustmentTable = adjustments.AdjustmentTable
+pub type Adjustment = adjustments.Adjustment
+pub type Deliverable = adjustments.Deliverable
+pub type Terms = adjustments.Terms
+pub type TableError = adjustments.TableError
 
 // Formats a strike as a symbol does, so 42_500 is "42.500".
 pub fn strike_text(strike: Strike) -> Text { strikes.strike_text(strike) }

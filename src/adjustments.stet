@@ -1,0 +1,105 @@
+// The desk's table of adjusted roots, and what it means for any root.
+
+import ./symbols { Root }
+
+// What one contract delivers, in the desk's own words, such as "150 ACME".
+pub type Deliverable = Text where not it.is_blank(), "can't be blank"
+
+// One row of the table.
+pub data Adjustment { root: Root, underlying: Root, deliverable: Deliverable }
+
+// What a root's contracts are on, and what they deliver.
+pub type Terms =
+  | standard  // The root is its own underlying, and has the usual deliverable.
+  | adjusted(Adjustment)
+  | unlisted  // The root ends in a digit, but isn't in the table, so its underlying is unknown.
+
+pub type TableError =
+  | conflicting_rows(root: Root)
+  | underlying_is_adjusted(root: Root, underlying: Root)
+
+pub TableError is Shown {
+  fn text(self) -> Text {
+    match self {
+      :conflicting_rows(root) => "{root} has two rows that disagree"
+      :underlying_is_adjusted(root, underlying) =>
+        "{root} maps to {underlying}, which is an adjusted root and not an underlying"
+    }
+  }
+}
+
+pub type AdjustmentTable { by_root: Map<Root, Adjustment> }
+  claim every root, row in @by_root {
+    row.root == root and not @by_root.has(row.underlying) and not ends_in_digit(row.underlying)
+  }
+
+// Makes a table from its rows, which can be in any order. A row may be repeated exactly.
+pub fn AdjustmentTable.of(rows: [Adjustment]) -> AdjustmentTable fails TableError {
+  claim succeeds == every row in rows {
+    not ends_in_digit(row.underlying) and every other in rows {
+      other.root != row.underlying and (other.root != row.root or other == row)
+    }
+  }
+
+  claim if succeeds {
+    every row in rows { result.terms(row.root) == :adjusted(row) }
+  }
+
+  claim if succeeds {
+    every root: Root {
+      if result.terms(root) is :adjusted(row) { rows.has(row) }
+    }
+  }
+
+  var by_root = Map<Root, Adjustment>()
+  for at, row in rows {
+    invariant every done in rows[..at] { by_root.get(done.root) == done }
+    invariant every root, kept in by_root { kept.root == root and rows.has(kept) }
+
+    if by_root.get(row.root) is some(earlier) and earlier != row {
+      fail :conflicting_rows(row.root)
+    }
+
+    by_root[row.root] = row
+  }
+
+  // Such a row would file one root under its sibling, and following it onward would be a guess.
+  for at, row in rows {
+    invariant every done in rows[..at] {
+      not by_root.has(done.underlying) and not ends_in_digit(done.underlying)
+    }
+
+    if by_root.has(row.underlying) or ends_in_digit(row.underlying) {
+      fail :underlying_is_adjusted(row.root, row.underlying)
+    }
+  }
+
+  AdjustmentTable { by_root }
+}
+
+pub fn AdjustmentTable.terms(self, root: Root) -> Terms {
+  claim match result {
+    :standard => not '0' <= root[root.size - 1] <= '9'
+    :adjusted(row) => row.root == root
+    :unlisted => '0' <= root[root.size - 1] <= '9'
+  }
+
+  if @by_root.get(root) is some(row) { return :adjusted(row) }
+
+  // Dropping the digit would be a guess, since a merger can move a root to another company.
+  if ends_in_digit(root) { :unlisted } else { :standard }
+}
+
+// Returns none if the root is unlisted.
+pub fn AdjustmentTable.underlying(self, root: Root) -> Root? {
+  // An underlying is never an adjusted root, whether or not the table lists it.
+  claim if result is some(underlying) { @terms(underlying) is :standard }
+
+  match @terms(root) {
+    :standard => root
+    :adjusted(row) => row.underlying
+    :unlisted => none
+  }
+}
+
+fn ends_in_digit(root: Root) -> Bool { root[root.size - 1].is_digit() }
