@@ -1,5 +1,6 @@
 // The desk's table of adjusted roots, and what it means for any root.
 
+import csv
 import ./symbols { Root }
 
 // What one contract delivers, in the desk's own words, such as "150 ACME".
@@ -7,6 +8,7 @@ pub type Deliverable = Text where not it.is_blank(), "can't be blank"
 
 // One row of the table.
 pub data Adjustment { root: Root, underlying: Root, deliverable: Deliverable }
+Adjustment is csv.Csv
 
 // What a root's contracts are on, and what they deliver.
 pub type Terms =
@@ -75,6 +77,13 @@ pub fn AdjustmentTable.of(rows: [Adjustment]) -> AdjustmentTable fails TableErro
   }
 
   AdjustmentTable { by_root }
+}
+
+// Reads a table whose header names the columns root, underlying and deliverable. Any other
+// columns are ignored.
+pub fn AdjustmentTable.from_csv(text: Str) -> AdjustmentTable
+    fails TableError | csv.ParseError | csv.RecordError {
+  AdjustmentTable.of(csv.decode<Adjustment>(text, ','))
 }
 
 pub fn AdjustmentTable.terms(self, root: Root) -> Terms {

@@ -41,3 +41,43 @@ test "a row can't name a sibling, or any other adjusted root, as its underlying"
   expect (AdjustmentTable.of([split, renamed, row]) fails e) and e == refusal
   expect (AdjustmentTable.of([row, split, renamed]) fails e) and e == refusal
 }
+
+test "a table is read from CSV" {
+  adjustments = AdjustmentTable.from_csv("""
+    root,note,deliverable,underlying
+    ACME1,3-for-2 split,150 ACME,ACME
+
+    ACME2,merger,"40 BOLT, 310 USD",BOLT
+    """)
+
+  expect adjustments.terms("ACME1") == :adjusted(split)
+  expect adjustments.terms("ACME2")
+    == :adjusted(Adjustment { ..merger, deliverable: "40 BOLT, 310 USD" })
+}
+
+test "a CSV table with only its header is empty" {
+  expect AdjustmentTable.from_csv("root,underlying,deliverable\r\n").terms("ACME1") == :unlisted
+}
+
+test "a bad cell in a CSV table is refused, with its line and column" {
+  (row, column) = each(
+    ("acme2,ACME,150 ACME", "root"),
+    ("ACME2, ACME,150 ACME", "underlying"),
+    ("ACME2,ACME, ", "deliverable"),
+  )
+
+  text = "root,underlying,deliverable\nACME1,ACME,150 ACME\n{row}\n"
+  expect (AdjustmentTable.from_csv(text) fails csv.RecordError(e))
+    and e.line == 3
+    and e.column == column
+}
+
+test "a CSV table that's empty or lacks a column is refused" {
+  text = each("", "root,underlying\nACME1,ACME\n", "ACME1,ACME,150 ACME\n")
+  expect AdjustmentTable.from_csv(text) fails _
+}
+
+test "a CSV table can't name a sibling as an underlying" {
+  text = "root,underlying,deliverable\nACME2,ACME1,150 ACME\n"
+  expect AdjustmentTable.from_csv(text) fails TableError.underlying_is_adjusted("ACME2", "ACME1")
+}

@@ -4,7 +4,8 @@ import time
 import ./strikes { Strike, parse_strike, strike_spelling, strike_text }
 
 // A capital letter, and then any capital letters and digits.
-pub type Root = Text where is_root(it)
+pub type Root = Text
+  where is_root(it), "must be a capital letter followed by capital letters and digits"
 
 pub table Side | flag: Char {
   call         | 'C'
