@@ -5,6 +5,7 @@ pub module
 must be proved
 
 import ./src/adjustments
+import ./src/chains
 import ./src/strikes
 import ./src/symbols
 
@@ -19,6 +20,9 @@ pub type Adjustment = adjustments.Adjustment
 pub type Deliverable = adjustments.Deliverable
 pub type Terms = adjustments.Terms
 pub type TableError = adjustments.TableError
+
+pub type Chain = chains.Chain
+pub type Pair = chains.Pair
 
 // Formats a strike as a symbol does, so 42_500 is "42.500".
 pub fn strike_text(strike: Strike) -> Text { strikes.strike_text(strike) }

@@ -1,0 +1,86 @@
+// The contracts of one root, by expiry and then by strike.
+
+import time { Date }
+import ./adjustments { Terms }
+import ./strikes { Strike }
+import ./symbols { Root, Symbol }
+
+// The call and the put at one strike. One of them may be missing, but not both.
+pub data Pair { strike: Strike, call: Symbol? = none, put: Symbol? = none }
+
+// A root has one deliverable, so keeping each root apart is what keeps deliverables apart.
+pub type Chain {
+  pub readonly root: Root,
+  pub readonly terms: Terms,
+  by_expiry: Map<Date, Map<Strike, Pair>>,
+}
+  claim every expiry, pairs in @by_expiry {
+    every strike, pair in pairs { pair.belongs_at(@root, expiry, strike) }
+  }
+
+pub spec fn Pair.belongs_at(self, root: Root, expiry: Date, strike: Strike) -> Bool {
+  @strike == strike
+    and (@call is not none or @put is not none)
+    and (if @call is some(call) {
+      call.root == root and call.expiry == expiry and call.strike == strike and call.side is :call
+    })
+    and (if @put is some(put) {
+      put.root == root and put.expiry == expiry and put.strike == strike and put.side is :put
+    })
+}
+
+internal fn Chain.new(take root: Root, take terms: Terms) -> Chain {
+  claim result.root == root and result.terms == terms
+  claim every symbol: Symbol { not result.has(symbol) }
+
+  Chain { root, terms, by_expiry: Map() }
+}
+
+internal fn Chain.add(edit self, take symbol: Symbol) {
+  proved require symbol.root == @root
+
+  claim @root == old @root and @terms == old @terms
+  claim every other: Symbol { @has(other) == (other == symbol or (old self).has(other)) }
+
+  edit pairs = @by_expiry.get_or_insert(symbol.expiry, Map())
+  edit pair = pairs.get_or_insert(symbol.strike, Pair { strike: symbol.strike })
+  match symbol.side {
+    :call => pair.call = symbol
+    :put => pair.put = symbol
+  }
+}
+
+pub fn Chain.has(self, symbol: Symbol) -> Bool {
+  pair = @pair(symbol.expiry, symbol.strike) else return false
+  pair.call == symbol or pair.put == symbol
+}
+
+// Returns none if the chain has neither a call nor a put there.
+pub fn Chain.pair(self, expiry: Date, strike: Strike) -> read Pair? {
+  claim if result is some(pair) { pair.belongs_at(@root, expiry, strike) }
+
+  pairs = try @by_expiry.get(expiry)
+  pairs.get(strike)
+}
+
+// Lists the expiries, earliest first.
+pub fn Chain.expiries(self) -> List<Date> {
+  claim every at in 1..result.size { result[at - 1] < result[at] }
+  claim every symbol: Symbol {
+    if @has(symbol) { result.has(symbol.expiry) }
+  }
+
+  @by_expiry.keys().sorted()
+}
+
+// Lists the pairs that expire on a date, lowest strike first.
+pub fn Chain.pairs(self, expiry: Date) -> List<Pair> {
+  claim every at in 1..result.size { result[at - 1].strike < result[at].strike }
+  claim every pair in result { @pair(expiry, pair.strike) == pair }
+  claim every strike: Strike {
+    if @pair(expiry, strike) is some(pair) { result.has(pair) }
+  }
+
+  pairs = @by_expiry.get(expiry) else return []
+  pairs.values().sorted_by(pair => pair.strike)
+}
