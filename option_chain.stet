@@ -5,6 +5,7 @@ pub module
 must be proved
 
 import ./src/adjustments
+import ./src/books
 import ./src/chains
 import ./src/strikes
 import ./src/symbols
@@ -21,6 +22,8 @@ pub type Deliverable = adjustments.Deliverable
 pub type Terms = adjustments.Terms
 pub type TableError = adjustments.TableError
 
+pub type Book = books.Book
+pub type Reject = books.Reject
 pub type Chain = chains.Chain
 pub type Pair = chains.Pair
 

@@ -1,0 +1,40 @@
+import time { Date }
+import ./adjustments { Adjustment }
+
+const january = Date { year: 2027, month: 1, day: 15 }
+const split = Adjustment { root: "ACME1", underlying: "ACME", deliverable: "150 ACME" }
+const merger = Adjustment { root: "ACME2", underlying: "BOLT", deliverable: "40 BOLT + 310 USD" }
+
+fn book_of(texts: [Text]) -> Book { Book.of(AdjustmentTable.of([split, merger]), texts) }
+
+test "an adjusted call isn't paired with the put of its underlying or of a sibling" {
+  put: Text = "{each("ACME", "ACME2", "ACME3")}:2027-01-15:P:40.000"
+  book = book_of(["ACME1:2027-01-15:C:40.000", put])
+  chain = book.chain("ACME1") else panic("ACME1 has a contract")
+  expect chain.terms == :adjusted(split)
+  expect chain.pairs(january).map(pair => (pair.call is not none, pair.put)) == [(true, none)]
+  expect book.has(Symbol.parse(put))
+}
+
+test "a root that the table lacks still gets a chain" {
+  book = book_of(["ACME3:2027-01-15:C:40.000"])
+  expect book.chain("ACME3")?.terms == :unlisted
+  expect book.chain("ACME") is none and book.rejects.is_empty()
+}
+
+test "what doesn't parse is collected in order, with a reason, and the rest is kept" {
+  book = book_of(["junk", "ACME:2027-01-15:C:40.000", "ACME:2027-02-30:C:40.000", "junk"])
+  expect book.has(Symbol.parse("ACME:2027-01-15:C:40.000"))
+  expect book.rejects == [
+    Reject { text: "junk", reason: :missing_part },
+    Reject { text: "ACME:2027-02-30:C:40.000", reason: :bad_expiry },
+    Reject { text: "junk", reason: :missing_part },
+  ]
+}
+
+test "a put that's added later joins its call" {
+  var book = book_of(["ACME1:2027-01-15:C:40.000"])
+  book.add("ACME1:2027-01-15:P:40.000")
+  chain = book.chain("ACME1") else panic("ACME1 has contracts")
+  expect chain.pairs(january).map(pair => pair.call is not none and pair.put is not none) == [true]
+}
