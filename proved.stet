@@ -1,6 +1,7 @@
 // The rules that take more than one call to state, written with the package's public names.
 
-import ./option_chain { Adjustment, AdjustmentTable, Root, Symbol }
+import time { Date }
+import ./option_chain { Adjustment, AdjustmentTable, Book, Root, Strike, Symbol }
 
 pub proof fn formatting_undoes_parsing(text: Str) {
   claim if Symbol.parse(text) returns symbol { symbol.text() == text }
@@ -21,5 +22,43 @@ pub proof fn no_root_resolves_to_a_sibling(rows: [Adjustment], root: Root) {
   claim if AdjustmentTable.of(rows) returns adjustments
       and adjustments.underlying(root) is some(underlying) {
     not rows.any(row => row.root == underlying) and not underlying[underlying.size - 1].is_digit()
+  }
+}
+
+pub proof fn every_contract_has_its_place(adjustments: AdjustmentTable, texts: [Text], text: Text) {
+  require texts.has(text)
+
+  spec book = Book.of(adjustments, texts)
+  claim if Symbol.parse(text) returns symbol {
+    book.chain(symbol.root) is some(chain)
+      and chain.pair(symbol.expiry, symbol.strike) is some(pair)
+      and (if symbol.side is :call { pair.call } else { pair.put }) == symbol
+  }
+}
+
+pub proof fn no_contract_has_a_second_place(
+  book: Book,
+  root: Root,
+  expiry: Date,
+  strike: Strike,
+  symbol: Symbol,
+) {
+  claim if book.chain(root) is some(chain)
+      and chain.pair(expiry, strike) is some(pair)
+      and (pair.call == symbol or pair.put == symbol) {
+    root == symbol.root
+      and expiry == symbol.expiry
+      and strike == symbol.strike
+      and pair.call != pair.put
+  }
+}
+
+// Each side's terms are looked up afresh by its own root, and not taken from the chain.
+pub proof fn a_pair_has_one_deliverable(book: Book, root: Root, expiry: Date) {
+  claim if book.chain(root) is some(chain) {
+    every pair in chain.pairs(expiry) {
+      (if pair.call is some(call) { book.adjustments.terms(call.root) == chain.terms })
+        and (if pair.put is some(put) { book.adjustments.terms(put.root) == chain.terms })
+    }
   }
 }

@@ -99,3 +99,74 @@ pub fn Book.chain(self, root: Root) -> read Chain? {
   group = try @by_underlying.get(@adjustments.underlying(root))
   group.get(root)
 }
+
+// Lists the underlyings that have a chain, by name.
+pub fn Book.underlyings(self) -> List<Root> {
+  claim every at in 1..result.size { result[at - 1] < result[at] }
+  claim every root: Root {
+    if @chain(root) is not none and @adjustments.underlying(root) is some(underlying) {
+      result.has(underlying)
+    }
+  }
+
+  var underlyings = Set<Root>()
+  for key, _ in @by_underlying {
+    invariant every name: Root {
+      underlyings.has(name) == (@by_underlying.has(name) and not _rest.has(name))
+    }
+
+    if key is some(underlying) { underlyings.add(underlying) }
+  }
+
+  underlyings.keys().sorted()
+}
+
+// Lists an underlying's chains, both standard and adjusted, by root.
+pub fn Book.chains_under(self, underlying: Root) -> List<read Chain> {
+  from self
+
+  claim lists_chains_under(self, underlying, result)
+
+  @chains_in_group(underlying)
+}
+
+// Lists the chains whose underlying is unknown because the table lacks their root, by root.
+pub fn Book.unlisted_chains(self) -> List<read Chain> {
+  claim lists_chains_under(self, none, result)
+
+  @chains_in_group(none)
+}
+
+// The list has the chain of each root that resolves to `underlying`, once, and no others.
+pub spec fn lists_chains_under(book: Book, underlying: Root?, chains: [read Chain]) -> Bool {
+  (every at in 1..chains.size { chains[at - 1].root < chains[at].root })
+    and (every chain in chains {
+      book.adjustments.underlying(chain.root) == underlying
+        and book.chain(chain.root) is some(own)
+        and identical(own, chain)
+    })
+    and every root: Root {
+      if book.chain(root) is not none and book.adjustments.underlying(root) == underlying {
+        any chain in chains { chain.root == root }
+      }
+    }
+}
+
+fn Book.chains_in_group(self, underlying: Root?) -> List<read Chain> {
+  from self
+
+  claim lists_chains_under(self, underlying, result)
+
+  group = @by_underlying.get(underlying) else return []
+  var chains = List<read Chain>()
+  roots = group.keys().sorted()
+  for at, root in roots {
+    invariant chains.size == at
+      and every done in 0..at { identical(chains[done], group[roots[done]]) }
+
+    chains.push(group[root])
+  }
+
+  prove every at in 0..chains.size { chains[at].root == roots[at] }
+  chains
+}

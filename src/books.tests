@@ -38,3 +38,19 @@ test "a put that's added later joins its call" {
   chain = book.chain("ACME1") else panic("ACME1 has contracts")
   expect chain.pairs(january).map(pair => pair.call is not none and pair.put is not none) == [true]
 }
+
+test "chains are listed under the underlying that the table names" {
+  roots = ["ZED", "ACME2", "ACME9", "ACME1", "ACME3", "ACME"]
+  book = book_of(roots.map(root => "{root}:2027-01-15:C:40.000"))
+  expect book.underlyings() == ["ACME", "BOLT", "ZED"]
+  expect book.chains_under("ACME").map(chain => chain.root) == ["ACME", "ACME1"]
+  expect book.chains_under("BOLT").map(chain => chain.root) == ["ACME2"]
+  expect book.unlisted_chains().map(chain => chain.root) == ["ACME3", "ACME9"]
+  expect book.chains_under(each("ACME1", "ACME3", "OTHER")).is_empty()
+}
+
+test "an empty book lists nothing, whatever its table has" {
+  book = book_of([])
+  expect book.underlyings().is_empty() and book.unlisted_chains().is_empty()
+  expect book.chains_under("ACME").is_empty()
+}
