@@ -4,9 +4,11 @@ pub module
 
 must be proved
 
+import grants
 import ./src/adjustments
 import ./src/books
 import ./src/chains
+import ./src/protocol
 import ./src/strikes
 import ./src/symbols
 
@@ -27,5 +29,36 @@ pub type Reject = books.Reject
 pub type Chain = chains.Chain
 pub type Pair = chains.Pair
 
+pub type FeedError = protocol.FeedError
+
 // Formats a strike as a symbol does, so 42_500 is "42.500".
 pub fn strike_text(strike: Strike) -> Text { strikes.strike_text(strike) }
+
+// The program calls `subscribe` itself, and passes the answer to `symbols_in`. If this package made
+// a call that dials, its users would have to trust it with all of their rights.
+pub port QuoteFeed {
+  // Asks the feed for all of its symbols.
+  subscribe(feed: grants.Peer) dials feed within forever -> listed(List<Text>) | failed(FeedError)
+}
+
+// Returns the feed's whole listing, or fails. It never returns part of one.
+pub fn symbols_in(take answer: QuoteFeed.subscribe) -> List<Text> fails FeedError {
+  claim if old answer is :listed(symbols) { succeeds and result == symbols } else { fails }
+
+  match take answer {
+    :listed(symbols) => symbols
+    :failed(reason) => fail reason
+    :timed_out => fail :timed_out
+    :canceled => fail :canceled
+    :malformed => fail :cut_off
+  }
+}
+
+// The real feed. Once it has connected, it gives up if the feed is silent for `idle_timeout`.
+pub data NetworkFeed { idle_timeout: Duration = 30s }
+
+pub NetworkFeed is QuoteFeed {
+  fn subscribe(self, feed: grants.Peer) -> QuoteFeed.subscribe uses network, tasks {
+    :listed(protocol.fetch_listing(feed, @idle_timeout) catch reason { return :failed(reason) })
+  }
+}
