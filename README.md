@@ -1,2 +1,89 @@
 # option_chain
-A Stet package that parses a desk's option symbols, and groups them into chains.
+A Stet package that dials the desk's quote feed, parses its option symbols, and groups them into chains: by underlying, then by expiry, then by strike, with the call and the put paired. An adjusted root gets its own chain, under the underlying that the desk's table names.
+
+## Using it
+Add it with `stet add PATH/TO/THIS/FOLDER desk/option_chain`. In package.stet, put `may use network, tasks` below its entry, and `may connect to quotes.example:7411` in your program's limits.
+
+```stet
+import desk/option_chain { AdjustmentTable, Book, NetworkFeed, QuoteFeed, symbols_in }
+import grants
+
+fn load_book(feed: grants.Peer, take adjustments: AdjustmentTable) -> Book {
+  Book.of(adjustments, symbols_in(QuoteFeed.subscribe(feed)))
+}
+
+fn main() {
+  adjustments = AdjustmentTable.from_csv("root,underlying,deliverable\nACME1,ACME,150 ACME\n")
+  feed = grants.peer("quotes.example", 7411)  // This uses TLS, and peer_plaintext doesn't.
+  book = with QuoteFeed = NetworkFeed {} { load_book(feed, adjustments) }
+
+  for chain in book.chains_under("ACME") {
+    for expiry in chain.expiries() {
+      for pair in chain.pairs(expiry) {
+        if pair.call is some(call) and pair.put is some(put) { Console.print("{call} {put}") }
+      }
+    }
+  }
+
+  for chain in book.unlisted_chains() { Log.line("the table lacks {chain.root}") }
+  for reject in book.rejects { Log.line("rejected {reject.text}: {reject.reason}") }
+}
+```
+
+| Call | What it does |
+|-|-|
+| `Symbol.parse(text)`, `symbol.text()` | Parse and format a symbol, which has a `root`, an `expiry`, a `side` and a `strike` in tenths of a cent |
+| `AdjustmentTable.from_csv(text)`, `.of(rows)` | Make the table. They fail if a root's rows disagree, or if an underlying is itself an adjusted root |
+| `adjustments.underlying(root)`, `.terms(root)` | Look a root up. Its terms are `:standard`, `:adjusted(row)` or `:unlisted` |
+| `symbols_in(QuoteFeed.subscribe(feed))` | Returns the feed's whole listing, or fails with a `FeedError` |
+| `Book.of(adjustments, texts)`, `book.add(text)` | File symbols in their chains. Those that don't parse go in `book.rejects` |
+| `book.underlyings()`, `.chains_under(underlying)`, `.unlisted_chains()` | List what the book has, by name |
+| `book.chain(root)`, `.has(symbol)` | Look up one chain, or one contract |
+| `chain.expiries()`, `.pairs(expiry)`, `.pair(expiry, strike)` | Read a chain, earliest expiry and lowest strike first |
+
+A root that ends in a digit but isn't in the table is *unlisted*. It gets a chain, but under no underlying, so check `unlisted_chains()` as well as `rejects`.
+
+## The formats
+A symbol is `ROOT:EXPIRY:SIDE:STRIKE`, as in `ACME1:2027-01-15:C:42.500`. The root is a capital letter followed by capital letters and digits, and the side is C or P. The strike is in dollars, with exactly three places and no leading zero, as in `0.125`.
+
+The feed is sent the line `SUBSCRIBE`, and answers with a symbol on each line and then the line `END`. `NetworkFeed` gives up after 30 seconds of silence, or another `idle_timeout` that you give it. To limit the whole call, wrap it in `tasks.limit_waits`.
+
+## Testing your program
+`with option_chain` gives a test a fake feed, which lists standard, adjusted, unlisted and bad symbols. To choose your own, write `with QuoteFeed = option_chain.FakeFeed { symbols: […] }`, or set its `failure`.
+
+```stet
+import desk/option_chain
+
+test "a merged root is under its new company" with option_chain {
+  book = load_book(grants.fake_peer(), AdjustmentTable.of(option_chain.sample_adjustments))
+  expect book.chains_under("BOLT").map(chain => chain.root) == ["ACME2", "BOLT", "OLDCO"]
+}
+```
+
+## The demo
+demo/main.stet prints a feed's chains, and demo/feed.stet stands in for the feed.
+
+```sh
+stet build demo/feed.stet -o tmp/feed
+stet build demo/main.stet -o tmp/chains
+tmp/feed --port 7411 --symbols demo/symbols.txt &
+sleep 1
+tmp/chains --feed 127.0.0.1:7411 --table demo/adjustments.csv
+```
+
+It reads and prints 1.5 million contracts in about 3 seconds and 300 MB.
+
+## What's proved
+proved.stet states the main rules. Like the other claims, they cover the calls that return.
+
+- Formatting a parsed symbol gives back the original text, and every symbol's text parses back to that symbol. Its strike is exactly the tenths of a cent that the text spells.
+- A root in the table resolves to the underlying that its row names. No root resolves to a sibling, meaning a root that has a row or ends in a digit. Rows are refused only if they disagree, or name such a root as an underlying.
+- Every contract that parses is in its own root's chain, at its own expiry and strike, and nowhere else. A book has no contract that it wasn't given.
+- A paired call and put both have their chain's root, and so the same deliverable.
+- `chains_under` lists each chain of an underlying once, and no others, and `unlisted_chains` does so for the rest. `underlyings`, `expiries` and `pairs` are in order, with nothing repeated or left out.
+- `rejects` has exactly the texts that didn't parse, in order, each with the parser's reason.
+
+## What's only tested
+- That the parser picks the right reason, and that a CSV table is read correctly.
+- That `underlyings` and `expiries` list nothing empty. A whole book is compared with a plain list, on generated contracts and tables.
+- The feed. A listing that's cut off at any byte, or meets a simulated network fault, is whole or refused. The demo is run over a real socket in plain text, and TLS isn't tested.
