@@ -3,6 +3,7 @@
 pub module
 
 must be proved
+must only panic explicitly
 
 import grants
 import ./src/adjustments

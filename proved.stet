@@ -17,6 +17,18 @@ pub proof fn roots_resolve_as_the_table_says(rows: [Adjustment]) {
   }
 }
 
+pub proof fn a_root_without_a_row_is_never_moved(rows: [Adjustment], root: Root) {
+  require not rows.any(row => row.root == root)
+
+  claim if AdjustmentTable.of(rows) returns adjustments {
+    if root[root.size - 1].is_digit() {
+      adjustments.underlying(root) is none
+    } else {
+      adjustments.underlying(root) == root
+    }
+  }
+}
+
 // A root never lands under one that the desk lists as adjusted, or one that ends in a digit.
 pub proof fn no_root_resolves_to_a_sibling(rows: [Adjustment], root: Root) {
   claim if AdjustmentTable.of(rows) returns adjustments
