@@ -32,6 +32,11 @@ test "a call that broke gives no symbols" with option_chain {
   expect subscribe() fails :cut_off
 }
 
+test "a call that was canceled gives no symbols" with option_chain {
+  QuoteFeed.subscribe.answer_next(:canceled)
+  expect subscribe() fails :canceled
+}
+
 test "tasks that subscribe at once each get the whole listing or none" with option_chain {
   listings = simulate(() => tasks.map_index(3, _ => some(subscribe()) catch _ { none }))
   expect listings.all(listing => listing is none or listing == sample_symbols)
