@@ -38,16 +38,7 @@ pub fn Book.of(take adjustments: AdjustmentTable, texts: [Text]) -> Book {
   claim result.rejects == texts.flat_map(text => rejects_of(text))
 
   var book = Book.new(adjustments)
-  for at, text in texts {
-    invariant identical(book.adjustments, old adjustments)
-    invariant every symbol: Symbol {
-      book.has(symbol) == any done in texts[..at] { done.bytes == spelling(symbol) }
-    }
-
-    invariant book.rejects == texts[..at].flat_map(done => rejects_of(done))
-
-    book.add(text)
-  }
+  for text in texts { book.add(text) }
 
   book
 }

@@ -50,12 +50,6 @@ proof fn three_digits_are_padded(places: [u8]) {
 
   spec value = value_of_digits(places, 10)
   claim value < 1000 and places == zero_padded(value, 3)
-
-  prove value == digit_of(places[0]) * 100 + digit_of(places[1]) * 10 + digit_of(places[2]) by {
-    unfold value_of_digits 4
-  }
-
-  prove places == zero_padded(value, 3) by { unfold decimal 4 }
 }
 
 proof fn spelling_has_two_parts(text: [u8], strike: Strike) {
@@ -65,7 +59,4 @@ proof fn spelling_has_two_parts(text: [u8], strike: Strike) {
   claim every byte in whole + places { '0' <= byte <= '9' }
   claim whole.size == 1 or whole[0] != '0', places.size == 3
   claim whole.parse_digits(10) == strike / 1000, places.parse_digits(10) == strike % 1000
-
-  number_reads_back(strike / 1000, 0)
-  number_reads_back(strike % 1000, 3)
 }

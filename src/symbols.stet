@@ -114,10 +114,5 @@ proof fn spelling_has_four_parts(text: [u8], symbol: Symbol) {
   claim time.parsed_date(expiry) == symbol.expiry
 
   time.date_text_round_trip(symbol.expiry, expiry)
-  number_reads_back(symbol.expiry.year, 4)
-  number_reads_back(symbol.expiry.month, 2)
-  number_reads_back(symbol.expiry.day, 2)
   cuts_at_colon(symbol.root.bytes, after_root)
-  cuts_at_colon(expiry, after_expiry)
-  cuts_at_colon(side, strike)
 }
