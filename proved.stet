@@ -1,5 +1,8 @@
 // The rules that take more than one call to state, written with the package's public names.
 
+// The same line in option_chain.stet doesn't reach this file, since the package doesn't import it.
+must be proved
+
 import time { Date }
 import ./option_chain { Adjustment, AdjustmentTable, Book, Root, Strike, Symbol }
 
