@@ -33,7 +33,11 @@ pub type Pair = chains.Pair
 pub type FeedError = protocol.FeedError
 
 // Formats a strike as a symbol does, so 42_500 is "42.500".
-pub fn strike_text(strike: Strike) -> Text { strikes.strike_text(strike) }
+pub fn strike_text(strike: Strike) -> Text {
+  claim result.bytes == strikes.strike_spelling(strike)
+
+  strikes.strike_text(strike)
+}
 
 // The program calls `subscribe` itself, and passes the answer to `symbols_in`. If this package made
 // a call that dials, its users would have to trust it with all of their rights.

@@ -14,6 +14,12 @@ pub proof fn parsing_undoes_formatting(symbol: Symbol) {
   claim Symbol.parse(symbol.text()) == symbol
 }
 
+// The round trips hold for whatever a Root allows, so this says what that is.
+pub proof fn a_root_has_only_capitals_and_digits(root: Root) {
+  claim root.size > 0 and 'A' <= root[0] <= 'Z'
+  claim every byte in root.bytes { 'A' <= byte <= 'Z' or '0' <= byte <= '9' }
+}
+
 pub proof fn roots_resolve_as_the_table_says(rows: [Adjustment]) {
   claim if AdjustmentTable.of(rows) returns adjustments {
     every row in rows { adjustments.underlying(row.root) == row.underlying }

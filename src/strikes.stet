@@ -12,6 +12,15 @@ pub spec fn strike_spelling(tenths: Int) -> [u8] {
   decimal(tenths / 1000) + ['.'] + zero_padded(tenths % 1000, 3)
 }
 
+// Whether the text looks like a strike, however large that strike would be.
+pub spec fn has_strike_form(text: [u8]) -> Bool {
+  (whole, some(places)) = text.cut('.') else return false
+  (every byte in whole { '0' <= byte <= '9' })
+    and (whole.size == 1 or (whole.size > 1 and whole[0] != '0'))
+    and places.size == 3
+    and every byte in places { '0' <= byte <= '9' }
+}
+
 pub fn strike_text(strike: Strike) -> Text {
   claim result.bytes == strike_spelling(strike)
 
@@ -27,6 +36,8 @@ pub fn parse_strike(text: Str) -> Strike fails StrikeError {
   } by {
     spelling_has_two_parts(text, strike)
   }
+
+  claim if fails reason { (reason is :too_large) == has_strike_form(text) }
 
   (whole, after_point) = text.cut('.')
   places = after_point else fail :malformed

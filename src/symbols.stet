@@ -1,7 +1,7 @@
 // Option symbols in the desk's format, such as ACME1:2027-01-15:C:42.500.
 
 import time
-import ./strikes { Strike, parse_strike, strike_spelling, strike_text }
+import ./strikes { Strike, has_strike_form, parse_strike, strike_spelling, strike_text }
 
 // A capital letter, and then any capital letters and digits.
 pub type Root = Text
@@ -38,7 +38,13 @@ pub SymbolError is Shown {
 }
 
 fn is_root(text: Str) -> Bool {
+  claim result == is_root_spelling(text)
+
   text.get(0) is some('A'..='Z') and text.bytes.all(byte => byte is 'A'..='Z' | '0'..='9')
+}
+
+pub spec fn is_root_spelling(text: [u8]) -> Bool {
+  text.size > 0 and every at, byte in text { 'A' <= byte <= 'Z' or (at > 0 and '0' <= byte <= '9') }
 }
 
 // The only spelling of a symbol.
@@ -67,6 +73,8 @@ pub fn Symbol.parse(text: Str) -> Symbol fails SymbolError {
     spelling_has_four_parts(text, symbol)
   }
 
+  claim if fails reason { reason == first_fault(text) }
+
   (root, after_root) = split_part(text)
   (expiry, after_expiry) = split_part(after_root)
   (side, strike) = split_part(after_expiry)
@@ -86,6 +94,17 @@ pub fn Symbol.parse(text: Str) -> Symbol fails SymbolError {
       }
     },
   }
+}
+
+// The reason to give for a text that isn't a symbol.
+spec fn first_fault(text: [u8]) -> SymbolError {
+  (root, some(after_root)) = text.cut(':') else return :missing_part
+  (expiry, some(after_expiry)) = after_root.cut(':') else return :missing_part
+  (side, some(strike)) = after_expiry.cut(':') else return :missing_part
+  if not is_root_spelling(root) { return :bad_root }
+  if time.parsed_date(expiry) is none { return :bad_expiry }
+  if side != "C" and side != "P" { return :bad_side }
+  if has_strike_form(strike) { :strike_too_large } else { :bad_strike }
 }
 
 // Returns what comes before the first colon, and what comes after it.

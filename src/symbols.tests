@@ -31,6 +31,7 @@ test reason_for {
   "ACME:2027-01-15:C"                       => :missing_part
   ":2027-01-15:C:42.500"                    => :bad_root
   "acme:2027-01-15:C:42.500"                => :bad_root
+  "ACme:2027-01-15:C:42.500"                => :bad_root
   "1ACME:2027-01-15:C:42.500"               => :bad_root
   " ACME:2027-01-15:C:42.500"               => :bad_root
   "ÄCME:2027-01-15:C:42.500"                => :bad_root
@@ -45,4 +46,16 @@ test reason_for {
   "ACME:2027-01-15:C:42.500\n"              => :bad_strike
   "ACME:2027-01-15:C:99999999999999999.000" => :strike_too_large
   "acme:2027-13-01:X:1"                     => :bad_root
+}
+
+test "each place in a root takes just the characters that it should" {
+  capitals = "ABCDEFGHIJKLMNOPQRSTUVWXYZ"
+  for code in 0..256 {
+    char = Char(u8(code))
+    is_capital = capitals.contains("{char}")
+    is_allowed_later = is_capital or "0123456789".contains("{char}")
+    expect (reason_for("{char}CME:2027-01-15:C:42.500") is none) == is_capital
+    expect (reason_for("A{char}ME:2027-01-15:C:42.500") is none) == is_allowed_later
+    expect (reason_for("ACM{char}:2027-01-15:C:42.500") is none) == is_allowed_later
+  }
 }
