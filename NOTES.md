@@ -5,6 +5,7 @@ SPEC.md leaves these open. Each line says what the package does until the desk d
 
 - **What is the desk's symbol format?** None is given, so it's `ACME1:2027-01-15:C:42.500`: the root, the expiry, C or P, and the strike in dollars with three places.
 - **What does the feed say on the wire?** None is given, so the package sends `SUBSCRIBE`, and the feed answers with a symbol on each line and then `END`. That is one whole listing, and not a stream of prices.
+- **How large may a listing be?** No size is given, but an endless one would use up a program's memory. So by default one is refused whole past 5 million lines or 200 MB, which is over three times a whole market.
 - **Where does a root go that ends in a digit, but isn't in the table?** It parses, so it gets a chain. The chain is marked unlisted and has no underlying, since after a merger ACME2 may not belong to ACME at all.
 - **May the table name an adjusted root as an underlying?** No. That would file one root under its sibling, so the whole table is refused. After a second merger, the desk has to update the older rows. This also means that no underlying's name can end in a digit.
 - **What is a deliverable?** The desk's own words, such as `150 ACME`. The package keeps them, and doesn't read them.
@@ -17,6 +18,7 @@ SPEC.md leaves these open. Each line says what the package does until the desk d
 5. A chain never pairs a call and a put that have different deliverables.
 6. Every symbol that doesn't parse is collected, with a reason.
 7. A listing that the feed didn't finish is never taken for a whole one.
+8. No text from the feed stops a user's program. A bad line is rejected, and a listing that's too large is refused.
 
 ## Other rules
 - A symbol that's listed twice is one contract. A bad one that's listed twice is rejected twice.
@@ -27,4 +29,6 @@ SPEC.md leaves these open. Each line says what the package does until the desk d
 - A strike may be zero, and an expiry may be any real date, even a past one.
 - Symbols aren't trimmed or put in capitals, and a blank line from the feed is rejected like any bad symbol.
 - The feed's lines end in LF or CR LF. Bytes that aren't UTF-8 show as U+FFFD in that line's reject.
+- Only a line that is exactly `END` ends a listing, and anything after it is ignored.
+- `max_lines` counts the lines before END, good or bad. `max_bytes` counts END and the line endings too.
 - A failed subscription isn't retried.

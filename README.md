@@ -48,6 +48,8 @@ A symbol is `ROOT:EXPIRY:SIDE:STRIKE`, as in `ACME1:2027-01-15:C:42.500`. The ro
 
 The feed is sent the line `SUBSCRIBE`, and answers with a symbol on each line and then the line `END`. `NetworkFeed` gives up after 30 seconds of silence, or another `idle_timeout` that you give it. To limit the whole call, wrap it in `tasks.limit_waits`.
 
+So that a runaway feed can't use up your memory, `NetworkFeed` refuses a listing of more than 5 million lines or 200 MB. To change those, set its `max_lines` and `max_bytes`. Within them, the largest book that we could make took 3.5 GB, with a new root on every line.
+
 ## Testing your program
 `with option_chain` gives a test a fake feed, which lists standard, adjusted, unlisted and bad symbols. To choose your own, write `with QuoteFeed = option_chain.FakeFeed { symbols: […] }`, or set its `failure`.
 

@@ -60,10 +60,21 @@ pub fn symbols_in(take answer: QuoteFeed.subscribe) -> List<Text> fails FeedErro
 }
 
 // The real feed. Once it has connected, it gives up if the feed is silent for `idle_timeout`.
-pub data NetworkFeed { idle_timeout: Duration = 30s }
+// It refuses a listing of more than `max_lines` lines before END, or `max_bytes` bytes in all.
+pub data NetworkFeed {
+  idle_timeout: Duration = 30s,
+  max_lines: Size = 5_000_000,    // A whole market is about 1.5 million lines,
+  max_bytes: Size = 200_000_000,  // and 40 MB.
+}
 
 pub NetworkFeed is QuoteFeed {
   fn subscribe(self, feed: grants.Peer) -> QuoteFeed.subscribe uses network, tasks {
-    :listed(protocol.fetch_listing(feed, @idle_timeout) catch reason { return :failed(reason) })
+    limits = protocol.Limits {
+      idle_timeout: @idle_timeout,
+      max_lines: @max_lines,
+      max_bytes: @max_bytes,
+    }
+
+    :listed(protocol.fetch_listing(feed, limits) catch reason { return :failed(reason) })
   }
 }

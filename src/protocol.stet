@@ -5,7 +5,6 @@ import error
 import grants
 import net
 import streams
-import system
 import tasks
 
 pub type FeedError =
@@ -13,6 +12,8 @@ pub type FeedError =
   | cut_off  // The connection ended or broke before the listing did.
   | timed_out
   | canceled
+  | too_many_lines(max_lines: Size)
+  | too_many_bytes(max_bytes: Size)
 
 pub FeedError is Shown {
   fn text(self) -> Text {
@@ -21,18 +22,25 @@ pub FeedError is Shown {
       :cut_off => "the quote feed's listing was cut off"
       :timed_out => "the quote feed didn't answer in time"
       :canceled => "the subscription was canceled"
+      :too_many_lines(max_lines) =>
+        "the quote feed listed more than {max_lines} lines, which is NetworkFeed's max_lines"
+      :too_many_bytes(max_bytes) =>
+        "the quote feed sent more than {max_bytes} bytes, which is NetworkFeed's max_bytes"
     }
   }
 }
 
+// A listing is held in memory, so one that never ended would stop the program if it had no limits.
+pub data Limits { idle_timeout: Duration, max_lines: Size, max_bytes: Size }
+
 // Returns every line before END, whether or not it's a valid symbol.
-pub fn fetch_listing(feed: grants.Peer, idle_timeout: Duration) -> List<Text> fails FeedError {
+pub fn fetch_listing(feed: grants.Peer, limits: Limits) -> List<Text> fails FeedError {
   connection = feed.connect() catch reason {
     if reason is :canceled { fail :canceled }
     fail :unreachable(reason)
   }
 
-  listing = request_listing(connection, idle_timeout) catch reason {
+  listing = request_listing(connection, limits) catch reason {
     Net.close(connection)
     fail reason
   }
@@ -41,28 +49,31 @@ pub fn fetch_listing(feed: grants.Peer, idle_timeout: Duration) -> List<Text> fa
   listing
 }
 
-fn request_listing(connection: net.Conn, idle_timeout: Duration) -> List<Text> fails FeedError {
-  within_timeout(idle_timeout, () => connection.add("SUBSCRIBE\n"))
+fn request_listing(connection: net.Conn, limits: Limits) -> List<Text> fails FeedError {
+  within_timeout(limits.idle_timeout, () => connection.add("SUBSCRIBE\n"))
 
-  var lines = streams.LineReader.new(system.no_limit), listing = List<Text>()
+  // Failing fast refuses a line that never ends.
+  var lines = streams.LineReader.new_fail_fast(limits.max_bytes), listing = List<Text>()
   loop {
-    line = next_line(connection, edit lines, idle_timeout)
+    line = next_line(connection, edit lines, limits)
     if line == "END" { return listing }
+    if listing.size == limits.max_lines { fail :too_many_lines(limits.max_lines) }
     listing.push(line)
   }
 }
 
 // Bytes that aren't UTF-8 become U+FFFD, which no symbol has, so that line alone is rejected later.
-fn next_line(connection: net.Conn, edit lines: streams.LineReader, idle_timeout: Duration) -> Text
+fn next_line(connection: net.Conn, edit lines: streams.LineReader, limits: Limits) -> Text
     fails FeedError {
   // A close fails here, so that an unfinished line is never returned. It could be the start of
   // ENDO:2027-01-15:C:5.000, and be taken for END.
   _ = lines.next(
-    () => within_timeout(idle_timeout, () => connection.next()) else fail FeedError.cut_off
+    () => within_timeout(limits.idle_timeout, () => connection.next()) else fail FeedError.cut_off
   ) catch streams.LineTooLong(_) {
-    panic("the reader has no limit")
+    fail :too_many_bytes(limits.max_bytes)
   }
 
+  if lines.at > limits.max_bytes { fail :too_many_bytes(limits.max_bytes) }
   lines.line().utf8_lossy()
 }
 

@@ -1,5 +1,7 @@
 #!/usr/bin/env python3
-# Runs the built demo over a real socket, on its sample and on a listing the size of a whole market.
+# Runs the built demo over a real socket, on its sample, on a listing the size of a whole market,
+# and on listings that don't end.
+import contextlib
 import itertools
 import random
 import socket
@@ -78,9 +80,30 @@ def check_whole_market(folder):
     assert printed.splitlines() == expected
 
 
+def check_flood(folder, byte, refusal):
+    """Sends one byte over and over, up to a gigabyte, and expects the demo to refuse it."""
+    with socket.create_server(("127.0.0.1", 0)) as listener:
+        listener.settimeout(60)
+        feed = f"127.0.0.1:{listener.getsockname()[1]}"
+        subscribe = [folder / "chains", "--feed", feed, "--table", "demo/adjustments.csv"]
+        with subprocess.Popen(subscribe, stderr=subprocess.PIPE, text=True) as chains:
+            try:
+                with listener.accept()[0] as subscriber, contextlib.suppress(ConnectionError):
+                    subscriber.settimeout(60)
+                    for _ in range(1000):
+                        subscriber.sendall(byte * 1_000_000)
+                _, logged = chains.communicate(timeout=60)
+            finally:
+                chains.kill()
+
+    assert chains.returncode == 1 and refusal in logged, logged
+
+
 with tempfile.TemporaryDirectory() as name:
     folder = Path(name)
     subprocess.check_call(["stet", "build", "demo/feed.stet", "-o", folder / "feed"])
     subprocess.check_call(["stet", "build", "demo/main.stet", "-o", folder / "chains"])
     assert print_chains(folder, "demo/symbols.txt", "demo/adjustments.csv") == SAMPLE_CHAINS
     check_whole_market(folder)
+    check_flood(folder, b"\n", "more than 5000000 lines")
+    check_flood(folder, b"A", "more than 200000000 bytes")

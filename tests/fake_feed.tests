@@ -22,7 +22,14 @@ test "a test can choose the symbols" with option_chain, QuoteFeed = FakeFeed { s
 }
 
 test "a test can make the feed fail" with QuoteFeed = FakeFeed {} {
-  failure: FeedError = each(:unreachable(:denied), :cut_off, :timed_out, :canceled)
+  failure: FeedError = each(
+    :unreachable(:denied),
+    :cut_off,
+    :timed_out,
+    :canceled,
+    :too_many_lines(9),
+    :too_many_bytes(9),
+  )
   QuoteFeed.failure = failure
   expect (subscribe() fails reason) and reason == failure
 }

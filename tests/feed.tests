@@ -113,6 +113,31 @@ test "a damaged or blank line is rejected alone" {
   expect book.has(Symbol.parse(listed[0])) and book.has(Symbol.parse(listed[1]))
 }
 
+test "a listing may reach its limits" {
+  Net.incoming = copy "{listing}and what follows END isn't counted\n".bytes
+  expect subscribe(NetworkFeed { max_lines: 2, max_bytes: listing.size }) == listed
+}
+
+test "a listing with too many lines is refused, and not shortened" {
+  Net.incoming = copy listing.bytes
+  limit = Size(each(0..2))
+  expect (subscribe(NetworkFeed { max_lines: limit }) fails e) and e == :too_many_lines(limit)
+  expect Net.open == 0
+}
+
+test "a listing with too many bytes is refused, and not shortened" {
+  Net.incoming = copy listing.bytes
+  limit = Size(each(0..listing.size))
+  expect (subscribe(NetworkFeed { max_bytes: limit }) fails e) and e == :too_many_bytes(limit)
+  expect Net.open == 0
+}
+
+test "a line that's too long is refused without waiting for its end" {
+  Net.incoming = copy "A".repeat(101).bytes
+  Net.stays_open = true
+  expect subscribe(NetworkFeed { max_bytes: 100 }) fails :too_many_bytes(100)
+}
+
 test "a feed that isn't listening is unreachable" {
   Net.connect.answer_next(:refused(:not_listening))
   expect subscribe() fails :unreachable(:refused(:not_listening))

@@ -27,4 +27,8 @@ test "a failed subscription says what happened" {
   expect FeedError.cut_off.text() == "the quote feed's listing was cut off"
   expect FeedError.timed_out.text() == "the quote feed didn't answer in time"
   expect FeedError.canceled.text() == "the subscription was canceled"
+  expect FeedError.too_many_lines(5).text()
+    == "the quote feed listed more than 5 lines, which is NetworkFeed's max_lines"
+  expect FeedError.too_many_bytes(5).text()
+    == "the quote feed sent more than 5 bytes, which is NetworkFeed's max_bytes"
 }
