@@ -3,7 +3,8 @@
 pub module
 
 must be proved
-must only panic explicitly
+must not panic
+must terminate
 
 import grants
 import ./src/adjustments

@@ -41,11 +41,11 @@ pub fn parse_strike(text: Str) -> Strike fails StrikeError {
 
   (whole, after_point) = text.cut('.')
   places = after_point else fail :malformed
-  if not is_digits(whole) or not is_digits(places) or places.size != 3 { fail :malformed }
+  if not is_digits(whole) or places.size != 3 { fail :malformed }
   if whole.size > 1 and whole[0] == '0' { fail :malformed }
 
+  tenths = places.parse_digits(10) else fail :malformed
   dollars = whole.parse_digits(10) else fail :too_large
-  tenths = places.parse_digits(10) else panic("three digits fit in an Int")
   if dollars > (Int.max_value() - tenths) / tenths_per_dollar { fail :too_large }
   proof one_decimal(whole)
   proof three_digits_are_padded(places)
