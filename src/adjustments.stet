@@ -2,6 +2,7 @@
 
 import csv
 import ./symbols { Root }
+import ./table_csv { read_rows }
 
 // What one contract delivers, in the desk's own words, such as "150 ACME".
 pub type Deliverable = Text where not it.is_blank(), "can't be blank"
@@ -83,7 +84,7 @@ pub fn AdjustmentTable.of(rows: [Adjustment]) -> AdjustmentTable fails TableErro
 // columns are ignored.
 pub fn AdjustmentTable.from_csv(text: Str) -> AdjustmentTable
     fails TableError | csv.ParseError | csv.RecordError {
-  AdjustmentTable.of(csv.decode<Adjustment>(text, ','))
+  AdjustmentTable.of(read_rows(text))
 }
 
 pub fn AdjustmentTable.terms(self, root: Root) -> Terms {
