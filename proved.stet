@@ -5,6 +5,7 @@ must be proved
 
 import time { Date }
 import ./option_chain { Adjustment, AdjustmentTable, Book, Root, Strike, Symbol }
+import ./src/table_csv { cells_in, has_cell }
 
 pub proof fn formatting_undoes_parsing(text: Str) {
   claim if Symbol.parse(text) returns symbol { symbol.text() == text }
@@ -23,6 +24,15 @@ pub proof fn a_root_has_only_capitals_and_digits(root: Root) {
 pub proof fn roots_resolve_as_the_table_says(rows: [Adjustment]) {
   claim if AdjustmentTable.of(rows) returns adjustments {
     every row in rows { adjustments.underlying(row.root) == row.underlying }
+  }
+}
+
+pub proof fn roots_resolve_as_the_csv_says(text: Str, line: Int, root: Root, underlying: Root) {
+  require has_cell(cells_in(text), line, "root", root.bytes)
+  require has_cell(cells_in(text), line, "underlying", underlying.bytes)
+
+  claim if AdjustmentTable.from_csv(text) returns adjustments {
+    adjustments.underlying(root) == underlying
   }
 }
 

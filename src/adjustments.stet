@@ -2,7 +2,7 @@
 
 import csv
 import ./symbols { Root }
-import ./table_csv { read_rows }
+import ./table_csv { cells_in, is_blank_line, read_rows, spells_row }
 
 // What one contract delivers, in the desk's own words, such as "150 ACME".
 pub type Deliverable = Text where not it.is_blank(), "can't be blank"
@@ -84,6 +84,24 @@ pub fn AdjustmentTable.of(rows: [Adjustment]) -> AdjustmentTable fails TableErro
 // columns are ignored.
 pub fn AdjustmentTable.from_csv(text: Str) -> AdjustmentTable
     fails TableError | csv.ParseError | csv.RecordError {
+  // The table has the row on each line, and no others.
+  spec sheet = cells_in(text)
+  claim if succeeds {
+    every at in 1..sheet.size {
+      is_blank_line(sheet[at]) or any row: Adjustment {
+        spells_row(sheet, at, row) and result.terms(row.root) == :adjusted(row)
+      }
+    }
+  }
+
+  claim if succeeds {
+    every root: Root {
+      if result.terms(root) is :adjusted(row) {
+        any at in 1..sheet.size { spells_row(sheet, at, row) }
+      }
+    }
+  }
+
   AdjustmentTable.of(read_rows(text))
 }
 
