@@ -5,6 +5,7 @@ must be proved
 
 import time { Date }
 import ./option_chain { Adjustment, AdjustmentTable, Book, Root, Strike, Symbol }
+import ./src/symbols { spelling }
 import ./src/table_csv { cells_in, has_cell }
 
 pub proof fn formatting_undoes_parsing(text: Str) {
@@ -82,6 +83,35 @@ pub proof fn no_contract_has_a_second_place(
       and strike == symbol.strike
       and pair.call != pair.put
   }
+}
+
+// Each chain, underlying and expiry is there because of a symbol that the book was given.
+pub proof fn no_chain_is_extra(adjustments: AdjustmentTable, texts: [Text], root: Root) {
+  claim if Book.of(adjustments, texts).chain(root) is not none {
+    any symbol: Symbol { is_among(symbol, texts) and symbol.root == root }
+  }
+}
+
+pub proof fn no_underlying_is_extra(adjustments: AdjustmentTable, texts: [Text]) {
+  claim every underlying in Book.of(adjustments, texts).underlyings() {
+    any symbol: Symbol {
+      is_among(symbol, texts) and adjustments.underlying(symbol.root) == underlying
+    }
+  }
+}
+
+pub proof fn no_expiry_is_extra(adjustments: AdjustmentTable, texts: [Text], root: Root) {
+  claim if Book.of(adjustments, texts).chain(root) is some(chain) {
+    every expiry in chain.expiries() {
+      any symbol: Symbol {
+        is_among(symbol, texts) and symbol.root == root and symbol.expiry == expiry
+      }
+    }
+  }
+}
+
+pub spec fn is_among(symbol: Symbol, texts: [Text]) -> Bool {
+  any text in texts { text.bytes == spelling(symbol) }
 }
 
 // Each side's terms are looked up afresh by its own root, and not taken from the chain.

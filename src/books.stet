@@ -14,8 +14,9 @@ pub type Book {
   by_underlying: Map<Root?, Map<Root, Chain>>,  // Unlisted roots are under none.
 }
   claim every underlying, group in @by_underlying {
-    every root, chain in group {
+    not group.is_empty() and every root, chain in group {
       chain.root == root
+        and (any symbol: Symbol { chain.has(symbol) })
         and chain.terms == @adjustments.terms(root)
         and @adjustments.underlying(root) == underlying
     }
@@ -100,6 +101,14 @@ pub fn Book.underlyings(self) -> List<Root> {
     }
   }
 
+  claim every underlying in result {
+    any symbol: Symbol {
+      @has(symbol) and @adjustments.underlying(symbol.root) == underlying
+    }
+  } by {
+    group_has_a_contract(self, underlying)
+  }
+
   var underlyings = Set<Root>()
   for key, _ in @by_underlying {
     invariant every name: Root {
@@ -160,4 +169,18 @@ fn Book.chains_in_group(self, underlying: Root?) -> List<read Chain> {
 
   prove every at in 0..chains.size { chains[at].root == roots[at] }
   chains
+}
+
+// The rest of this file is only for the proofs.
+
+proof fn group_has_a_contract(book: Book, underlying: Root) {
+  require book.by_underlying.has(underlying)
+
+  claim any symbol: Symbol {
+    book.has(symbol) and book.adjustments.underlying(symbol.root) == underlying
+  }
+
+  root = book.by_underlying[underlying].keys()[0]
+  prove book.chain(root) is not none
+  prove any symbol: Symbol { book.has(symbol) and symbol.root == root }
 }

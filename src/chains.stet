@@ -15,7 +15,7 @@ pub type Chain {
   by_expiry: Map<Date, Map<Strike, Pair>>,
 }
   claim every expiry, pairs in @by_expiry {
-    every strike, pair in pairs { pair.belongs_at(@root, expiry, strike) }
+    not pairs.is_empty() and every strike, pair in pairs { pair.belongs_at(@root, expiry, strike) }
   }
 
 pub spec fn Pair.belongs_at(self, root: Root, expiry: Date, strike: Strike) -> Bool {
@@ -70,6 +70,12 @@ pub fn Chain.expiries(self) -> List<Date> {
     if @has(symbol) { result.has(symbol.expiry) }
   }
 
+  claim every expiry in result {
+    any symbol: Symbol { @has(symbol) and symbol.expiry == expiry }
+  } by {
+    expiry_has_a_contract(self, expiry)
+  }
+
   @by_expiry.keys().sorted()
 }
 
@@ -83,4 +89,18 @@ pub fn Chain.pairs(self, expiry: Date) -> List<Pair> {
 
   pairs = @by_expiry.get(expiry) else return []
   pairs.values().sorted_by(pair => pair.strike)
+}
+
+// The rest of this file is only for the proofs.
+
+proof fn expiry_has_a_contract(chain: Chain, expiry: Date) {
+  require chain.by_expiry.has(expiry)
+
+  claim any symbol: Symbol { chain.has(symbol) and symbol.expiry == expiry }
+
+  pair = chain.by_expiry[expiry].values()[0]
+  prove chain.pair(expiry, pair.strike) == pair
+  if (pair.call else pair.put) is some(symbol) {
+    prove chain.has(symbol) and symbol.expiry == expiry
+  }
 }
