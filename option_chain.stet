@@ -70,6 +70,10 @@ pub data NetworkFeed {
 
 pub NetworkFeed is QuoteFeed {
   fn subscribe(self, feed: grants.Peer) -> QuoteFeed.subscribe uses network, tasks {
+    claim if result is :listed(symbols) {
+      protocol.is_all_that_was_read(symbols) and symbols.size <= @max_lines
+    }
+
     limits = protocol.Limits {
       idle_timeout: @idle_timeout,
       max_lines: @max_lines,

@@ -33,8 +33,18 @@ pub FeedError is Shown {
 // A listing is held in memory, so one that never ended would stop the program if it had no limits.
 pub data Limits { idle_timeout: Duration, max_lines: Size, max_bytes: Size }
 
+// The listing is every line from `next_line`, in order, up to the first that's exactly END.
+pub spec fn is_all_that_was_read(listing: [Text]) -> Bool {
+  next_line.calls.map(call => call.result) == listing.map(line => some(line)) + [some("END")]
+    and not listing.has("END")
+}
+
 // Returns every line before END, whether or not it's a valid symbol.
 pub fn fetch_listing(feed: grants.Peer, limits: Limits) -> List<Text> fails FeedError {
+  claim if succeeds {
+    is_all_that_was_read(result) and result.size <= limits.max_lines
+  }
+
   connection = feed.connect() catch reason {
     if reason is :canceled { fail :canceled }
     fail :unreachable(reason)
@@ -50,11 +60,18 @@ pub fn fetch_listing(feed: grants.Peer, limits: Limits) -> List<Text> fails Feed
 }
 
 fn request_listing(connection: net.Conn, limits: Limits) -> List<Text> fails FeedError {
+  claim if succeeds {
+    is_all_that_was_read(result) and result.size <= limits.max_lines
+  }
+
   within_timeout(limits.idle_timeout, () => connection.add("SUBSCRIBE\n"))
 
   // Failing fast refuses a line that never ends.
   var lines = streams.LineReader.new_fail_fast(limits.max_bytes), listing = List<Text>()
   loop {
+    invariant next_line.calls.map(call => call.result) == listing.map(kept => some(kept))
+    invariant not listing.has("END") and listing.size <= limits.max_lines
+
     line = next_line(connection, edit lines, limits)
     if line == "END" { return listing }
     if listing.size == limits.max_lines { fail :too_many_lines(limits.max_lines) }
@@ -65,6 +82,8 @@ fn request_listing(connection: net.Conn, limits: Limits) -> List<Text> fails Fee
 // Bytes that aren't UTF-8 become U+FFFD, which no symbol has, so that line alone is rejected later.
 fn next_line(connection: net.Conn, edit lines: streams.LineReader, limits: Limits) -> Text
     fails FeedError {
+  claim if succeeds { result == lines.line().utf8_lossy() }
+
   // A close fails here, so that an unfinished line is never returned. It could be the start of
   // ENDO:2027-01-15:C:5.000, and be taken for END.
   _ = lines.next(
