@@ -130,4 +130,8 @@ pub fn AdjustmentTable.underlying(self, root: Root) -> Root? {
   }
 }
 
-fn ends_in_digit(root: Root) -> Bool { root[root.size - 1].is_digit() }
+fn ends_in_digit(root: Root) -> Bool {
+  claim result == ('0' <= root[root.size - 1] <= '9')
+
+  root[root.size - 1].is_digit()
+}
