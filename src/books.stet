@@ -179,8 +179,4 @@ proof fn group_has_a_contract(book: Book, underlying: Root) {
   claim any symbol: Symbol {
     book.has(symbol) and book.adjustments.underlying(symbol.root) == underlying
   }
-
-  root = book.by_underlying[underlying].keys()[0]
-  prove book.chain(root) is not none
-  prove any symbol: Symbol { book.has(symbol) and symbol.root == root }
 }

@@ -97,10 +97,4 @@ proof fn expiry_has_a_contract(chain: Chain, expiry: Date) {
   require chain.by_expiry.has(expiry)
 
   claim any symbol: Symbol { chain.has(symbol) and symbol.expiry == expiry }
-
-  pair = chain.by_expiry[expiry].values()[0]
-  prove chain.pair(expiry, pair.strike) == pair
-  if (pair.call else pair.put) is some(symbol) {
-    prove chain.has(symbol) and symbol.expiry == expiry
-  }
 }

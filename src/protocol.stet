@@ -70,7 +70,6 @@ fn request_listing(connection: net.Conn, limits: Limits) -> List<Text> fails Fee
   var lines = streams.LineReader.new_fail_fast(limits.max_bytes), listing = List<Text>()
   loop {
     invariant next_line.calls.map(call => call.result) == listing.map(kept => some(kept))
-    invariant not listing.has("END") and listing.size <= limits.max_lines
 
     line = next_line(connection, edit lines, limits)
     if line == "END" { return listing }

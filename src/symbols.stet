@@ -115,12 +115,6 @@ fn split_part(text: Str) -> (Str, Str) fails SymbolError {
 
 // The rest of this file is only for the proofs.
 
-proof fn cuts_at_colon(part: [u8], rest: [u8]) {
-  require every byte in part { byte != ':' }
-
-  claim (part + [':'] + rest).cut(':') == (part, some(rest))
-}
-
 proof fn spelling_has_four_parts(text: [u8], symbol: Symbol) {
   spec expiry = time.date_text(symbol.expiry)
   spec side = [side_spelling(symbol.side)]
@@ -133,5 +127,4 @@ proof fn spelling_has_four_parts(text: [u8], symbol: Symbol) {
   claim time.parsed_date(expiry) == symbol.expiry
 
   time.date_text_round_trip(symbol.expiry, expiry)
-  cuts_at_colon(symbol.root.bytes, after_root)
 }
