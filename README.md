@@ -73,19 +73,24 @@ sleep 1
 tmp/chains --feed 127.0.0.1:7411 --table demo/adjustments.csv
 ```
 
-It reads and prints 1.5 million contracts in about 3 seconds and 300 MB.
+It reads and prints 1.5 million contracts in about 2 seconds, with a peak of 500 MB.
 
 ## What's proved
-proved.stet states the main rules. Like the other claims, they cover the calls that return.
+proved.stet states the main rules. `stet prove` refuses a claim that's only tested, there or in the package.
 
-- Formatting a parsed symbol gives back the original text, and every symbol's text parses back to that symbol. Its strike is exactly the tenths of a cent that the text spells.
-- A root in the table resolves to the underlying that its row names. No root resolves to a sibling, meaning a root that has a row or ends in a digit. Rows are refused only if they disagree, or name such a root as an underlying.
+- No call panics, whatever the feed sends or the table holds, and no loop runs forever, unless it's waiting for the feed. This doesn't cover running out of memory.
+- Formatting a parsed symbol gives back the original text, and every symbol's text parses back to that symbol. Its strike is exactly the tenths of a cent that the text spells, and its root is a capital followed by capitals and digits.
+- A root in the table resolves to the underlying that its row names. No root resolves to a sibling, meaning a root that has a row or ends in a digit. `AdjustmentTable.of` refuses rows only if they disagree, or name such a root as an underlying.
+- If a CSV table is accepted, it has the root, underlying and deliverable on each line that isn't blank, and no other rows. What counts as a line or a cell is as the csv library defines it.
 - Every contract that parses is in its own root's chain, at its own expiry and strike, and nowhere else. A book has no contract that it wasn't given.
 - A paired call and put both have their chain's root, and so the same deliverable.
-- `chains_under` lists each chain of an underlying once, and no others, and `unlisted_chains` does so for the rest. `underlyings`, `expiries` and `pairs` are in order, with nothing repeated or left out.
-- `rejects` has exactly the texts that didn't parse, in order, each with the parser's reason.
+- `chains_under` lists each chain of an underlying once, and no others, and `unlisted_chains` does so for the rest. `underlyings`, `expiries` and `pairs` are in order, with nothing repeated or left out. Every chain, underlying, expiry and pair that's listed has a contract.
+- `rejects` has exactly the texts that didn't parse, in order. Each reason says that a part is missing, or else names the first part that's wrong.
+- `NetworkFeed` returns a listing only once it has read a line that's exactly `END`. The listing has each line that it read before that, in order, and at most `max_lines` of them. A line is unchanged, except for bytes that aren't UTF-8. This proof starts from single lines, and cutting the feed's bytes into those is only tested.
 
 ## What's only tested
-- That the parser picks the right reason, and that a CSV table is read correctly.
-- That `underlyings` and `expiries` list nothing empty. A whole book is compared with a plain list, on generated contracts and tables.
-- The feed. A listing that's cut off at any byte, or meets a simulated network fault, is whole or refused. The demo is run over a real socket in plain text, and TLS isn't tested.
+- Cutting the feed's bytes into lines: that none is lost, and that an unfinished one is never used. Generated listings are sent in pieces of many sizes. A listing that's cut off at any byte, or meets a simulated network fault, is whole or refused.
+- That a good listing is accepted, which `FeedError` a bad one gets, the idle timeout, `max_bytes`, and that the connection is closed.
+- That a good CSV table is accepted, and the message for a bad one. Both are compared with `csv.decode`.
+- The demo, over a real socket in plain text, on a whole market and on feeds that flood it. TLS isn't tested.
+- That `stet add` reports no panic and no unproved guard, and that a program that builds a book can say `must not panic`.

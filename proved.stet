@@ -1,4 +1,4 @@
-// The rules that take more than one call to state, written with the package's public names.
+// The rules that take more than one call to state, written with the package's public calls.
 
 // The same line in option_chain.stet doesn't reach this file, since the package doesn't import it.
 must be proved
