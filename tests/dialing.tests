@@ -1,0 +1,37 @@
+// Runs the real provider on a simulated network, where the feed is dialed by TLS.
+
+import fake_net { Network }
+import grants
+import net
+import option_chain { NetworkFeed, QuoteFeed, symbols_in }
+import sim
+
+with fake_net
+
+const port = 7411
+
+fn subscribe(provider: NetworkFeed) -> List<Text> {
+  feed = grants.peer("quotes.example", port)
+  with QuoteFeed = provider { symbols_in(QuoteFeed.subscribe(feed)) }
+}
+
+fn wait_before_giving_up(idle_timeout: Duration) -> Duration {
+  Network.set_faults(fake_net.no_faults)
+  sim.set_max_delay(0s)
+  start = Clock.monotonic()
+  expect subscribe(NetworkFeed { idle_timeout }) fails :unreachable(:timed_out)
+  Clock.monotonic() - start
+}
+
+test "a feed that doesn't answer the dial is given up on after idle_timeout" {
+  Network.dials(port, 0, [:silent])
+  idle_timeout = each(1s, 30s, 2m)
+  expect wait_before_giving_up(idle_timeout) == idle_timeout
+}
+
+// When a feed hangs, its machine still takes the call. Stet never allows a handshake over 25 s.
+test "a feed that doesn't answer the handshake is given up on after idle_timeout" {
+  _listener = net.listen("127.0.0.1", port)
+  idle_timeout = each(1s, 20s, 2m)
+  expect wait_before_giving_up(idle_timeout) == min(idle_timeout, 25s)
+}
