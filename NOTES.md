@@ -31,4 +31,5 @@ SPEC.md leaves these open. Each line says what the package does until the desk d
 - The feed's lines end in LF or CR LF. Bytes that aren't UTF-8 show as U+FFFD in that line's reject.
 - Only a line that is exactly `END` ends a listing, and anything after it is ignored.
 - `max_lines` counts the lines before END, good or bad. `max_bytes` counts END and the line endings too.
-- A failed subscription isn't retried.
+- A feed that can't be connected to in time fails as `:unreachable(:timed_out)`, and one that goes silent later as `:timed_out`.
+- A failed subscription isn't retried. Only a dial that gets no answer is made again, until `idle_timeout` is up.

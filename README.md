@@ -46,7 +46,7 @@ A root that ends in a digit but isn't in the table is *unlisted*. It gets a chai
 ## The formats
 A symbol is `ROOT:EXPIRY:SIDE:STRIKE`, as in `ACME1:2027-01-15:C:42.500`. The root is a capital letter followed by capital letters and digits, and the side is C or P. The strike is in dollars, with exactly three places and no leading zero, as in `0.125`.
 
-The feed is sent the line `SUBSCRIBE`, and answers with a symbol on each line and then the line `END`. `NetworkFeed` gives up after 30 seconds of silence, or another `idle_timeout` that you give it. To limit the whole call, wrap it in `tasks.limit_waits`.
+The feed is sent the line `SUBSCRIBE`, and answers with a symbol on each line and then the line `END`. `NetworkFeed` gives up after 30 seconds of silence, or another `idle_timeout` that you give it. Connecting gets the same time, except that Stet allows a TLS handshake at most 25 seconds. To limit the whole call, wrap it in `tasks.limit_waits`.
 
 So that a runaway feed can't use up your memory, `NetworkFeed` refuses a listing of more than 5 million lines or 200 MB. To change those, set its `max_lines` and `max_bytes`. Within them, the largest book that we could make took 3.5 GB, with a new root on every line.
 

@@ -60,7 +60,7 @@ pub fn symbols_in(take answer: QuoteFeed.subscribe) -> List<Text> fails FeedErro
   }
 }
 
-// The real feed. Once it has connected, it gives up if the feed is silent for `idle_timeout`.
+// The real feed. It gives up if connecting takes `idle_timeout`, or the feed is silent that long.
 // It refuses a listing of more than `max_lines` lines before END, or `max_bytes` bytes in all.
 pub data NetworkFeed {
   idle_timeout: Duration = 30s,

@@ -45,7 +45,7 @@ pub fn fetch_listing(feed: grants.Peer, limits: Limits) -> List<Text> fails Feed
     is_all_that_was_read(result) and result.size <= limits.max_lines
   }
 
-  connection = feed.connect() catch reason {
+  connection = feed.connect_within([], limits.idle_timeout) catch reason {
     if reason is :canceled { fail :canceled }
     fail :unreachable(reason)
   }

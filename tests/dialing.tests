@@ -5,6 +5,7 @@ import grants
 import net
 import option_chain { NetworkFeed, QuoteFeed, symbols_in }
 import sim
+import tasks
 
 with fake_net
 
@@ -34,4 +35,10 @@ test "a feed that doesn't answer the handshake is given up on after idle_timeout
   _listener = net.listen("127.0.0.1", port)
   idle_timeout = each(1s, 20s, 2m)
   expect wait_before_giving_up(idle_timeout) == min(idle_timeout, 25s)
+}
+
+test "a caller's limit stops the dialing sooner" {
+  Network.dials(port, 0, [:silent])
+  limit = each(1s, 15s)
+  expect tasks.limit_waits(limit, () => wait_before_giving_up(2m)) == limit
 }
