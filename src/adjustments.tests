@@ -55,6 +55,20 @@ test "a table is read from CSV" {
     == :adjusted(Adjustment { ..merger, deliverable: "40 BOLT, 310 USD" })
 }
 
+test "a line of commas is skipped, even above the header or with too few commas" {
+  text = each(
+    ",,\nroot,underlying,deliverable\nACME1,ACME,150 ACME\n",
+    "root,underlying,deliverable,note\n,,\nACME1,ACME,150 ACME,split\n",
+  )
+
+  expect AdjustmentTable.from_csv(text).terms("ACME1") == :adjusted(split)
+}
+
+test "a CSV table's other columns may share a name" {
+  text = "root,note,underlying,note,deliverable\nACME1,split,ACME,3 for 2,150 ACME\n"
+  expect AdjustmentTable.from_csv(text).terms("ACME1") == :adjusted(split)
+}
+
 test "a CSV table with only its header is empty" {
   expect AdjustmentTable.from_csv("root,underlying,deliverable\r\n").terms("ACME1") == :unlisted
 }
