@@ -24,7 +24,7 @@ SPEC.md leaves these open. Each line says what the package does until the desk d
 - A symbol that's listed twice is one contract. A bad one that's listed twice is rejected twice.
 - A root with no digit is adjusted if the table has a row for it, and standard otherwise.
 - Two adjusted roots have separate chains, even if their rows give the same deliverable.
-- A table may repeat a row exactly. Its CSV may have other columns, and lines that are empty or only commas, but a deliverable can't be blank.
+- A table may repeat a row exactly. Its CSV may have other columns, and lines that are empty or only commas, even above the header. Every other line needs as many cells as the header, the three columns can't be repeated, and a deliverable can't be blank.
 - A book keeps the table that it was made with. When the table changes, make a new book.
 - A strike may be zero, and an expiry may be any real date, even a past one.
 - Symbols aren't trimmed or put in capitals, and a blank line from the feed is rejected like any bad symbol.

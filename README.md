@@ -91,6 +91,6 @@ proved.stet states the main rules. `stet prove` refuses a claim that's only test
 ## What's only tested
 - Cutting the feed's bytes into lines: that none is lost, and that an unfinished one is never used. Generated listings are sent in pieces of many sizes. A listing that's cut off at any byte, or meets a simulated network fault, is whole or refused.
 - That a good listing is accepted, which `FeedError` a bad one gets, the idle timeout, `max_bytes`, and that the connection is closed.
-- That a good CSV table is accepted, and the message for a bad one. Both are compared with `csv.decode`.
+- That a good CSV table is accepted, in generated layouts, and that a bad one is refused with the right message.
 - The demo, over a real socket in plain text, on a whole market and on feeds that flood it. TLS is tested on a simulated network, with no real certificates.
 - That `stet add` reports no panic and no unproved guard, and that a program that builds a book can say `must not panic`.

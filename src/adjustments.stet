@@ -2,7 +2,7 @@
 
 import csv
 import ./symbols { Root }
-import ./table_csv { cells_in, is_blank_line, read_rows, spells_row }
+import ./table_csv { cells_in, read_rows, spells_row }
 
 // What one contract delivers, in the desk's own words, such as "150 ACME".
 pub type Deliverable = Text where not it.is_blank(), "can't be blank"
@@ -88,7 +88,7 @@ pub fn AdjustmentTable.from_csv(text: Str) -> AdjustmentTable
   spec sheet = cells_in(text)
   claim if succeeds {
     every at in 1..sheet.size {
-      is_blank_line(sheet[at]) or any row: Adjustment {
+      any row: Adjustment {
         spells_row(sheet, at, row) and result.terms(row.root) == :adjusted(row)
       }
     }

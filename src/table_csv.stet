@@ -8,9 +8,9 @@ import ./symbols { Root }
 
 const column_names: List<Text> = ["root", "underlying", "deliverable"]
 
-// The text's lines of cells, header first, as the csv library defines them.
+// The text's lines of cells, header first, as the csv library defines them, but for blank ones.
 pub spec fn cells_in(text: [u8]) -> List<List<List<u8>>> {
-  csv.table_of(csv.without_bom(text, true), ',')
+  filled_lines(csv.without_bom(text, true))
 }
 
 // Whether the line of `sheet` at `at` has these words in the column with this name.
@@ -28,15 +28,19 @@ pub spec fn spells_row(sheet: [List<List<u8>>], at: Int, row: Adjustment) -> Boo
     and has_cell(sheet, at, "deliverable", row.deliverable.bytes)
 }
 
-pub spec fn is_blank_line(cells: [List<u8>]) -> Bool {
+spec fn is_blank_line(cells: [List<u8>]) -> Bool {
   every cell in cells { cell.size == 0 }
+}
+
+spec fn filled_lines(text: [u8]) -> List<List<List<u8>>> {
+  csv.table_of(text, ',').filter(cells => not is_blank_line(cells))
 }
 
 internal fn read_rows(text: Str) -> List<Adjustment> fails csv.ParseError | csv.RecordError {
   spec sheet = cells_in(text)
   claim if succeeds {
     every at in 1..sheet.size {
-      is_blank_line(sheet[at]) or any row in result { spells_row(sheet, at, row) }
+      any row in result { spells_row(sheet, at, row) }
     }
   }
 
@@ -46,19 +50,20 @@ internal fn read_rows(text: Str) -> List<Adjustment> fails csv.ParseError | csv.
     }
   }
 
-  var reader = csv.named_reader(text, ','), rows = List<Adjustment>()
-  for name in column_names {
-    if not reader.names.has(name) { fail missing_column(reader, name) }
-  }
+  // csv.named_reader would take a line of commas for the header, or refuse it for its length.
+  var reader = csv.reader(text, ','), rows = List<Adjustment>()
+  header: List<Text> = if next_filled_line(edit reader) { copy reader.row } else { [] }
+  root_at = place_of("root", header, reader.line)
+  underlying_at = place_of("underlying", header, reader.line)
+  deliverable_at = place_of("deliverable", header, reader.line)
 
-  proof csv.table_splits_at_first_record(reader.names, csv.without_bom(text, true), ',')
   spec var done = 1
-  while reader.next() {
-    invariant 1 <= done <= sheet.size and csv.table_of(reader.remaining(), ',') == sheet[done..]
+  while next_filled_line(edit reader) {
+    invariant 1 <= done <= sheet.size and filled_lines(reader.remaining()) == sheet[done..]
     invariant reader.separator_byte() == ',' and not reader.is_exact()
-    invariant same_cells(reader.names, sheet[0])
+    invariant same_cells(header, sheet[0])
     invariant every at in 1..done {
-      is_blank_line(sheet[at]) or any row in rows { spells_row(sheet, at, row) }
+      any row in rows { spells_row(sheet, at, row) }
     }
 
     invariant every row in rows {
@@ -68,14 +73,16 @@ internal fn read_rows(text: Str) -> List<Adjustment> fails csv.ParseError | csv.
     prove done < sheet.size and same_cells(reader.row, sheet[done])
     spec done += 1
 
-    // A spreadsheet saves a blank row as a line of commas.
-    if reader.row.all(cell => cell.is_empty()) { continue }
+    // A comma that's missing, or one that should be in quotes, would move cells to other columns.
+    if reader.row.size != header.size {
+      fail csv.ParseError { line: reader.line, kind: :wrong_cell_count }
+    }
 
     rows.push(Adjustment {
-      root: root_in(reader, "root"),
-      underlying: root_in(reader, "underlying"),
-      deliverable: Deliverable.of(cell_in(reader, "deliverable"))
-        else fail refusal(reader, "deliverable", "can't be blank"),
+      root: root_in(reader.row[root_at], "root", reader.line),
+      underlying: root_in(reader.row[underlying_at], "underlying", reader.line),
+      deliverable: Deliverable.of(reader.row[deliverable_at])
+        else fail refusal("deliverable", reader.line, "can't be blank"),
     })
 
     prove spells_row(sheet, done - 1, rows[rows.size - 1])
@@ -84,24 +91,49 @@ internal fn read_rows(text: Str) -> List<Adjustment> fails csv.ParseError | csv.
   rows
 }
 
-fn root_in(reader: csv.Reader, column: Str) -> Root fails csv.RecordError {
-  Root.of(cell_in(reader, column)) else fail refusal(
-    reader,
+// Returns false if there are no more. A spreadsheet saves a blank row as a line of commas.
+fn next_filled_line(edit reader: csv.Reader) -> Bool fails csv.ParseError {
+  proved require reader.separator_byte() == ',' and not reader.is_exact()
+
+  spec lines = filled_lines((old reader).remaining())
+  claim reader.separator_byte() == ',' and not reader.is_exact()
+  claim if succeeds { result == (lines.size > 0) }
+  claim if succeeds and result {
+    same_cells(reader.row, lines[0])
+      and filled_lines(reader.remaining()) == lines[1..]
+      and reader.remaining().size < (old reader).remaining().size
+  }
+
+  while reader.next() {
+    invariant filled_lines(reader.remaining()) == lines
+    invariant reader.separator_byte() == ',' and not reader.is_exact()
+    invariant reader.remaining().size <= (old reader).remaining().size
+
+    if reader.row.any(cell => not cell.is_empty()) { return true }
+  }
+
+  false
+}
+
+fn place_of(column: Str, header: [Text], line: Size) -> Size
+    fails csv.ParseError | csv.RecordError {
+  place = header.find(column) else fail missing_column(column, header, line)
+  if header[place + 1..].has(column) { fail csv.ParseError { line, kind: :duplicate_column } }
+  place
+}
+
+fn root_in(cell: Str, column: Str, line: Size) -> Root fails csv.RecordError {
+  Root.of(cell) else fail refusal(
     column,
+    line,
     "must be a capital letter followed by capital letters and digits",
   )
 }
 
-fn cell_in(reader: csv.Reader, column: Str) -> Str fails csv.RecordError {
-  from reader
-
-  reader.get(column) else fail missing_column(reader, column)
-}
-
-fn missing_column(reader: csv.Reader, column: Str) -> csv.RecordError {
-  unused = reader.names.filter(name => not column_names.has(name)).map(name => quoted(name))
+fn missing_column(column: Str, header: [Text], line: Size) -> csv.RecordError {
+  unused = header.filter(name => not column_names.has(name)).map(name => quoted(name))
   hint: Text = if unused.is_empty() { "" } else { "no field matches {unused.join(" or ")}" }
-  csv.RecordError { ..refusal(reader, column, "there's no column with this name"), hint }
+  csv.RecordError { ..refusal(column, line, "there's no column with this name"), hint }
 }
 
 // The name goes in a message, so it mustn't be able to control a terminal.
@@ -118,8 +150,8 @@ fn quoted(name: Str) -> Text {
   "{text}'"
 }
 
-fn refusal(reader: csv.Reader, column: Str, take message: error.Sentence) -> csv.RecordError {
-  csv.RecordError { column, line: reader.line, message }
+fn refusal(column: Str, line: Size, take message: error.Sentence) -> csv.RecordError {
+  csv.RecordError { column, line, message }
 }
 
 spec fn same_cells(texts: [Text], cells: [List<u8>]) -> Bool {

@@ -28,9 +28,33 @@ test "a table reads as csv.decode would read it" {
     ",,",
   )
 
+  // With no header, these rows would stand in for one. The next test has them.
+  if header == "" and row is ",," | "ACME1,ACME,150,ACME" { return }
+
   ending = each("\n", "\r\n")
   text = "{header}{ending}{row}{each("", "{ending}OLDCO,BOLT,25 BOLT{ending}")}"
   expect outcome(() => read_rows(text)) == outcome(() => csv.decode<Adjustment>(text, ','))
+}
+
+test "a table with no header is refused, at its first line that isn't blank" {
+  (rows, complaint) = each(
+    (",,", ", on line 2"),
+    (",,\nOLDCO,BOLT,25 BOLT\n", " (no field matches 'OLDCO' or 'BOLT' or '25 BOLT'), on line 3"),
+    ("ACME1,ACME,150,ACME", " (no field matches 'ACME1' or 'ACME' or '150' or 'ACME'), on line 2"),
+    (
+      "ACME1,ACME,150,ACME\nOLDCO,BOLT,25 BOLT\n",
+      " (no field matches 'ACME1' or 'ACME' or '150' or 'ACME'), on line 2",
+    ),
+  )
+
+  text = "\n{rows}".replace("\n", each("\n", "\r\n"))
+  expect outcome(() => read_rows(text))
+    == "refused: root: there's no column with this name{complaint}"
+}
+
+test "a table is refused if a column that's needed is there twice" {
+  text = "root,underlying,deliverable,{each(column_names)}\nACME1,ACME,150 ACME,BOLT\n"
+  expect read_rows(text) fails csv.ParseError { line: 1, kind: :duplicate_column }
 }
 
 test "a row that's only nearly blank is refused, for its root, wherever that column is" {
