@@ -1,6 +1,6 @@
 #!/usr/bin/env python3
 # Runs the built demo over a real socket, on its sample, on a listing the size of a whole market,
-# and on listings that don't end.
+# on text that could control a terminal, and on listings that don't end.
 import contextlib
 import itertools
 import random
@@ -50,7 +50,7 @@ def print_chains(folder, symbols, table):
         try:
             assert "listening" in feed.stderr.readline()
             subscribe = [folder / "chains", "--feed", f"127.0.0.1:{port}", "--table", table]
-            return subprocess.check_output(subscribe, text=True, timeout=120)
+            return subprocess.check_output(subscribe, encoding="utf-8", timeout=120)
         finally:
             feed.kill()
 
@@ -80,6 +80,23 @@ def check_whole_market(folder):
     assert printed.splitlines() == expected
 
 
+def check_control_characters(folder):
+    """Neither the feed nor the table can erase what was printed, or add a line to it."""
+    symbols = "ACME1:2027-01-15:C:1.000\n\x1b[2J\rBOLT\u202e\n"
+    table = 'root,underlying,deliverable\nACME1,ACME,"150 ACME\nBOLT"\n'
+    (folder / "symbols.txt").write_bytes(symbols.encode())
+    (folder / "table.csv").write_bytes(table.encode())
+    printed = print_chains(folder, folder / "symbols.txt", folder / "table.csv")
+    assert printed.splitlines() == [
+        "ACME",
+        "  ACME1 (delivers 150 ACME\ufffdBOLT)",
+        "    2027-01-15",
+        "      call     1.000  -",
+        "Rejected",
+        "  \ufffd[2J\ufffdBOLT\ufffd: it isn't written as ROOT:EXPIRY:SIDE:STRIKE",
+    ], repr(printed)
+
+
 def check_flood(folder, byte, refusal):
     """Sends one byte over and over, up to a gigabyte, and expects the demo to refuse it."""
     with socket.create_server(("127.0.0.1", 0)) as listener:
@@ -104,6 +121,7 @@ with tempfile.TemporaryDirectory() as name:
     subprocess.check_call(["stet", "build", "demo/feed.stet", "-o", folder / "feed"])
     subprocess.check_call(["stet", "build", "demo/main.stet", "-o", folder / "chains"])
     assert print_chains(folder, "demo/symbols.txt", "demo/adjustments.csv") == SAMPLE_CHAINS
+    check_control_characters(folder)
     check_whole_market(folder)
     check_flood(folder, b"\n", "more than 5000000 lines")
     check_flood(folder, b"A", "more than 200000000 bytes")
