@@ -43,6 +43,8 @@ fn main() {
 
 A root that ends in a digit but isn't in the table is *unlisted*. It gets a chain, but under no underlying, so check `unlisted_chains()` as well as `rejects`.
 
+A reject's text and a deliverable are kept as they came, so pass them through `printf.replace_control_chars` before you print them, as the demo does. `Log.line` escapes them itself.
+
 ## The formats
 A symbol is `ROOT:EXPIRY:SIDE:STRIKE`, as in `ACME1:2027-01-15:C:42.500`. The root is a capital letter followed by capital letters and digits, and the side is C or P. The strike is in dollars, with exactly three places and no leading zero, as in `0.125`.
 

@@ -6,6 +6,7 @@ import io
 import option_chain {
   AdjustmentTable, Book, Chain, NetworkFeed, QuoteFeed, strike_text, symbols_in,
 }
+import printf { replace_control_chars }
 import settings
 
 // Prints the option chains of a quote feed.
@@ -43,13 +44,15 @@ fn print_book(book: Book) {
   for chain in unlisted { print_chain(chain) }
 
   if not book.rejects.is_empty() { Console.print("Rejected") }
-  for reject in book.rejects { Console.print("  {reject.text}: {reject.reason}") }
+  for reject in book.rejects {
+    Console.print("  {replace_control_chars(reject.text)}: {reject.reason}")
+  }
 }
 
 fn print_chain(chain: Chain) {
   terms: Text = match chain.terms {
     :standard => "standard"
-    :adjusted(row) => "delivers {row.deliverable}"
+    :adjusted(row) => "delivers {replace_control_chars(row.deliverable)}"
     :unlisted => "not in the table"
   }
 
