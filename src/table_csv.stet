@@ -26,6 +26,7 @@ pub spec fn spells_row(sheet: [List<List<u8>>], at: Int, row: Adjustment) -> Boo
   has_cell(sheet, at, "root", row.root.bytes)
     and has_cell(sheet, at, "underlying", row.underlying.bytes)
     and has_cell(sheet, at, "deliverable", row.deliverable.bytes)
+    and sheet[at].size == sheet[0].size
 }
 
 spec fn is_blank_line(cells: [List<u8>]) -> Bool {
