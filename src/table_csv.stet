@@ -61,12 +61,14 @@ internal fn read_rows(text: Str) -> List<Adjustment> fails csv.ParseError | csv.
   spec var done = 1
   while next_filled_line(edit reader) {
     invariant 1 <= done <= sheet.size and filled_lines(reader.remaining()) == sheet[done..]
-    invariant reader.separator_byte() == ',' and not reader.is_exact()
     invariant same_cells(header, sheet[0])
+
+    // Each line that's been read has its row.
     invariant every at in 1..done {
       any row in rows { spells_row(sheet, at, row) }
     }
 
+    // Each row came from such a line.
     invariant every row in rows {
       any at in 1..done { spells_row(sheet, at, row) }
     }
