@@ -8,6 +8,9 @@ SPEC.md leaves these open. Each line says what the package does until the desk d
 - **How large may a listing be?** No size is given, but an endless one would use up a program's memory. So by default one is refused whole past 5 million lines or 200 MB, which is over three times a whole market.
 - **Where does a root go that ends in a digit, but isn't in the table?** It parses, so it gets a chain. The chain is marked unlisted and has no underlying, since after a merger ACME2 may not belong to ACME at all.
 - **May the table name an adjusted root as an underlying?** No. That would file one root under its sibling, so the whole table is refused. After a second merger, the desk has to update the older rows. This also means that no underlying's name can end in a digit.
+- **Can a root be adjusted in place, or can a company's own root end in a digit?** Neither can be written down. The rows `ACME,ACME,150 ACME` and `K2,K2,100 K2` each get the whole table refused, so K2's contracts are always unlisted. The alternative is to let a row name its own root as its underlying.
+- **Does every adjusted root end in a digit?** If not, one that's missing from the table, such as OLDCO or ACME1A, is filed as standard under its own name, with no warning. The alternative is for the desk to list its standard roots too.
+- **May a cell of the table span lines?** CSV allows it, so the package does. But then two `"` typed as ditto marks in a column of notes make one cell, and the second one's row is lost with no warning. A file that was cut short can't be told from a whole one either. The alternative is to refuse such cells, and to require a last line that marks the end.
 - **What is a deliverable?** The desk's own words, such as `150 ACME`. The package keeps them, and doesn't read them.
 
 ## Rules that must always hold
@@ -22,7 +25,7 @@ SPEC.md leaves these open. Each line says what the package does until the desk d
 
 ## Other rules
 - A symbol that's listed twice is one contract. A bad one that's listed twice is rejected twice.
-- A root with no digit is adjusted if the table has a row for it, and standard otherwise.
+- A root that doesn't end in a digit is adjusted if the table has a row for it, and standard otherwise.
 - Two adjusted roots have separate chains, even if their rows give the same deliverable.
 - A table may repeat a row exactly. Its CSV may have other columns, and lines that are empty or only commas, even above the header. Every other line needs as many cells as the header, the three columns can't be repeated, and a deliverable can't be blank.
 - A book keeps the table that it was made with. When the table changes, make a new book.
