@@ -83,7 +83,7 @@ proved.stet states the main rules. `stet prove` refuses a claim that's only test
 - No call panics, whatever the feed sends or the table holds, and no loop runs forever, unless it's waiting for the feed. This doesn't cover running out of memory.
 - Formatting a parsed symbol gives back the original text, and every symbol's text parses back to that symbol. Its strike is exactly the tenths of a cent that the text spells, and its root is a capital followed by capitals and digits.
 - A root in the table resolves to the underlying that its row names. No root resolves to a sibling, meaning a root that has a row or ends in a digit. `AdjustmentTable.of` refuses rows only if they disagree, or name such a root as an underlying.
-- If a CSV table is accepted, it has the root, underlying and deliverable on each line that isn't blank, and no other rows. Each of those lines has as many cells as the header, so a stray comma can't cut a deliverable short. A cell in quotes may span lines, so a pair of stray quotes hides the rows between them.
+- If a CSV table is accepted, it has the root, underlying and deliverable on each line that isn't blank, and no other rows. Each of those lines has as many cells as the header. A cell in quotes may span lines, so a pair of stray quotes hides the rows between them.
 - Every contract that parses is in its own root's chain, at its own expiry and strike, and nowhere else. A book has no contract that it wasn't given.
 - A paired call and put both have their chain's root, and so the same deliverable.
 - `chains_under` lists each chain of an underlying once, and no others, and `unlisted_chains` does so for the rest. `underlyings`, `expiries` and `pairs` are in order, with nothing repeated or left out. Every chain, underlying, expiry and pair that's listed has a contract.
