@@ -86,6 +86,42 @@ test "a bad cell in a CSV table is refused, with its line and column" {
     and e.column == column
 }
 
+test "ditto marks can't hide a row, whether or not their column is used" {
+  (lines, column) = each(
+    (
+      """
+        root,underlying,deliverable,note
+        ACME2,BOLT,40 BOLT,merger
+        ACME3,BOLT,60 BOLT,"
+        OLDCO,BOLT,25 BOLT,"
+        """,
+      4,
+    ),
+    ("root,underlying,deliverable\nACME2,BOLT,40 BOLT\nACME3,BOLT,\"\nOLDCO,BOLT,\"", 3),
+  )
+
+  text = "{lines}{each("", "\n")}".replace("\n", each("\n", "\r\n"))
+  expect (AdjustmentTable.from_csv(text) fails e)
+    and "{e}" == "column {column}: a cell can't span lines, on line 3"
+}
+
+test "a cell of the header can't span lines" {
+  text = "\nroot,underlying,deliverable,\"desk\nnote\"\nACME1,ACME,150 ACME,split\n"
+  expect (AdjustmentTable.from_csv(text) fails e)
+    and "{e}" == "column 4: a cell can't span lines, on line 2"
+}
+
+test "a quoted cell on one line keeps its commas and doubled quotes" {
+  text = "root,underlying,deliverable\nACME1,ACME,\"1,500 ACME \"\"new\"\"\"\n"
+  expect AdjustmentTable.from_csv(text).terms("ACME1")
+    == :adjusted(Adjustment { ..split, deliverable: `1,500 ACME "new"` })
+}
+
+test "a row that's given directly may have a deliverable of several lines" {
+  row = Adjustment { ..split, deliverable: "150 ACME\r\n310 USD" }
+  expect AdjustmentTable.of([row]).terms("ACME1") == :adjusted(row)
+}
+
 test "a CSV table that's empty or lacks a column is refused" {
   text = each("", "root,underlying\nACME1,ACME\n", "ACME1,ACME,150 ACME\n")
   expect AdjustmentTable.from_csv(text) fails _
