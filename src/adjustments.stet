@@ -2,7 +2,7 @@
 
 import csv
 import ./symbols { Root }
-import ./table_csv { cells_in, read_rows, spells_row }
+import ./table_csv { cells_in, is_one_line, read_rows, spells_row }
 
 // What one contract delivers, in the desk's own words, such as "150 ACME".
 pub type Deliverable = Text where not it.is_blank(), "can't be blank"
@@ -84,8 +84,13 @@ pub fn AdjustmentTable.of(rows: [Adjustment]) -> AdjustmentTable fails TableErro
 // columns are ignored.
 pub fn AdjustmentTable.from_csv(text: Str) -> AdjustmentTable
     fails TableError | csv.ParseError | csv.RecordError {
-  // The table has the row on each line, and no others.
+  // No line is hidden inside a cell, even in the header or in a column that's ignored.
   spec sheet = cells_in(text)
+  claim if succeeds {
+    every cells in sheet { is_one_line(cells) }
+  }
+
+  // The table has the row on each line, and no others.
   claim if succeeds {
     every at in 1..sheet.size {
       any row: Adjustment {

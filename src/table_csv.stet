@@ -29,6 +29,11 @@ pub spec fn spells_row(sheet: [List<List<u8>>], at: Int, row: Adjustment) -> Boo
     and sheet[at].size == sheet[0].size
 }
 
+// Whether no cell holds a CR or an LF. One that did could have another row inside it.
+pub spec fn is_one_line(cells: [List<u8>]) -> Bool {
+  every cell in cells { not cell.has('\r') and not cell.has('\n') }
+}
+
 spec fn is_blank_line(cells: [List<u8>]) -> Bool {
   every cell in cells { cell.size == 0 }
 }
@@ -39,6 +44,10 @@ spec fn filled_lines(text: [u8]) -> List<List<List<u8>>> {
 
 internal fn read_rows(text: Str) -> List<Adjustment> fails csv.ParseError | csv.RecordError {
   spec sheet = cells_in(text)
+  claim if succeeds {
+    every cells in sheet { is_one_line(cells) }
+  }
+
   claim if succeeds {
     every at in 1..sheet.size {
       any row in result { spells_row(sheet, at, row) }
