@@ -10,7 +10,6 @@ SPEC.md leaves these open. Each line says what the package does until the desk d
 - **May the table name an adjusted root as an underlying?** No. That would file one root under its sibling, so the whole table is refused. After a second merger, the desk has to update the older rows. This also means that no underlying's name can end in a digit.
 - **Can a root be adjusted in place, or can a company's own root end in a digit?** Neither can be written down. The rows `ACME,ACME,150 ACME` and `K2,K2,100 K2` each get the whole table refused, so K2's contracts are always unlisted. The alternative is to let a row name its own root as its underlying.
 - **Does every adjusted root end in a digit?** If not, one that's missing from the table, such as OLDCO or ACME1A, is filed as standard under its own name, with no warning. The alternative is for the desk to list its standard roots too.
-- **May a cell of the table span lines?** CSV allows it, so the package does. But then two `"` typed as ditto marks in a column of notes make one cell, and the second one's row is lost with no warning. A file that was cut short can't be told from a whole one either. The alternative is to refuse such cells, and to require a last line that marks the end.
 - **What is a deliverable?** The desk's own words, such as `150 ACME`. The package keeps them, and doesn't read them.
 
 ## Rules that must always hold
@@ -22,12 +21,14 @@ SPEC.md leaves these open. Each line says what the package does until the desk d
 6. Every symbol that doesn't parse is collected, with a reason.
 7. A listing that the feed didn't finish is never taken for a whole one.
 8. No text from the feed stops a user's program. A bad line is rejected, and a listing that's too large is refused.
+9. In a CSV table that's accepted, every line of the text below the header is blank or is one row of the table. No line is hidden inside another.
 
 ## Other rules
 - A symbol that's listed twice is one contract. A bad one that's listed twice is rejected twice.
 - A root that doesn't end in a digit is adjusted if the table has a row for it, and standard otherwise.
 - Two adjusted roots have separate chains, even if their rows give the same deliverable.
 - A table may repeat a row exactly. Its CSV may have other columns, and lines that are empty or only commas, even above the header. Every other line needs as many cells as the header, the three columns can't be repeated, and a deliverable can't be blank.
+- The refusal of a cell that spans lines is a `csv.RecordError`, which gives the column by its number, from 1. A row that isn't valid CSV, as when a quote is never closed or a CR is outside quotes, is refused for that instead.
 - A book keeps the table that it was made with. When the table changes, make a new book.
 - A strike may be zero, and an expiry may be any real date, even a past one.
 - Symbols aren't trimmed or put in capitals, and a blank line from the feed is rejected like any bad symbol.

@@ -48,6 +48,8 @@ A reject's text and a deliverable are kept as they came, so pass them through `p
 ## The formats
 A symbol is `ROOT:EXPIRY:SIDE:STRIKE`, as in `ACME1:2027-01-15:C:42.500`. The root is a capital letter followed by capital letters and digits, and the side is C or P. The strike is in dollars, with exactly three places and no leading zero, as in `0.125`.
 
+The table's CSV has a header that names the columns `root`, `underlying` and `deliverable`, and then a row on each line. A cell in quotes may have commas and doubled quotes, but no cell may span lines, since two `"` typed as ditto marks would hide a row that way. If any cell holds a CR or an LF, even in the header or in a column that isn't used, the whole table is refused, with the line where that cell begins. A row that you give to `AdjustmentTable.of` may have a deliverable of several lines.
+
 The feed is sent the line `SUBSCRIBE`, and answers with a symbol on each line and then the line `END`. `NetworkFeed` gives up after 30 seconds of silence, or another `idle_timeout` that you give it. Connecting gets the same time, except that Stet allows a TLS handshake at most 25 seconds. To limit the whole call, wrap it in `tasks.limit_waits`.
 
 So that a runaway feed can't use up your memory, `NetworkFeed` refuses a listing of more than 5 million lines or 200 MB. To change those, set its `max_lines` and `max_bytes`. Within them, the largest book that we could make took about 4 GB, with a new, long root on every line.
@@ -83,7 +85,7 @@ proved.stet states the main rules. `stet prove` refuses a claim that's only test
 - No call panics, whatever the feed sends or the table holds, and no loop runs forever, unless it's waiting for the feed. This doesn't cover running out of memory.
 - Formatting a parsed symbol gives back the original text, and every symbol's text parses back to that symbol. Its strike is exactly the tenths of a cent that the text spells, and its root is a capital followed by capitals and digits.
 - A root in the table resolves to the underlying that its row names. No root resolves to a sibling, meaning a root that has a row or ends in a digit. `AdjustmentTable.of` refuses rows only if they disagree, or name such a root as an underlying.
-- If a CSV table is accepted, it has the root, underlying and deliverable on each line that isn't blank, and no other rows. Each of those lines has as many cells as the header. A cell in quotes may span lines, so a pair of stray quotes hides the rows between them.
+- If a CSV table is accepted, it has the root, underlying and deliverable on each line that isn't blank, and no other rows. Each of those lines has as many cells as the header. No cell holds a CR or an LF, in any column or in the header. This proof starts from the lines of cells that Stet's csv library defines, and that those are the lines of the text is only tested.
 - Every contract that parses is in its own root's chain, at its own expiry and strike, and nowhere else. A book has no contract that it wasn't given.
 - A paired call and put both have their chain's root, and so the same deliverable.
 - `chains_under` lists each chain of an underlying once, and no others, and `unlisted_chains` does so for the rest. `underlyings`, `expiries` and `pairs` are in order, with nothing repeated or left out. Every chain, underlying, expiry and pair that's listed has a contract.
@@ -93,6 +95,7 @@ proved.stet states the main rules. `stet prove` refuses a claim that's only test
 ## What's only tested
 - Cutting the feed's bytes into lines: that none is lost, and that an unfinished one is never used. Generated listings are sent in pieces of many sizes. A listing that's cut off at any byte, or meets a simulated network fault, is whole or refused.
 - That a good listing is accepted, which `FeedError` a bad one gets, the idle timeout, `max_bytes`, and that the connection is closed.
+- That each line of an accepted table's text is blank or is a row, on generated tables with stray quotes.
 - That a good CSV table is accepted, in generated layouts, and which error and message a bad table gets.
 - The demo, over a real socket in plain text, on a whole market and on feeds that flood it. TLS is tested on a simulated network, with no real certificates.
 - That `stet add` reports no panic and no unproved guard, and that a program that builds a book can say `must not panic`.

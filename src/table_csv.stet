@@ -7,6 +7,7 @@ import ./adjustments { Adjustment, Deliverable }
 import ./symbols { Root }
 
 const column_names: List<Text> = ["root", "underlying", "deliverable"]
+const line_breaks = ascii_set("\r\n")
 
 // The text's lines of cells, header first, as the csv library defines them, but for blank ones.
 pub spec fn cells_in(text: [u8]) -> List<List<List<u8>>> {
@@ -71,6 +72,7 @@ internal fn read_rows(text: Str) -> List<Adjustment> fails csv.ParseError | csv.
   while next_filled_line(edit reader) {
     invariant 1 <= done <= sheet.size and filled_lines(reader.remaining()) == sheet[done..]
     invariant same_cells(header, sheet[0])
+    invariant every at in 0..done { is_one_line(sheet[at]) }
 
     // Each line that's been read has its row.
     invariant every at in 1..done {
@@ -104,7 +106,7 @@ internal fn read_rows(text: Str) -> List<Adjustment> fails csv.ParseError | csv.
 }
 
 // Returns false if there are no more. A spreadsheet saves a blank row as a line of commas.
-fn next_filled_line(edit reader: csv.Reader) -> Bool fails csv.ParseError {
+fn next_filled_line(edit reader: csv.Reader) -> Bool fails csv.ParseError | csv.RecordError {
   proved require reader.separator_byte() == ',' and not reader.is_exact()
 
   spec lines = filled_lines((old reader).remaining())
@@ -112,6 +114,7 @@ fn next_filled_line(edit reader: csv.Reader) -> Bool fails csv.ParseError {
   claim if succeeds { result == (lines.size > 0) }
   claim if succeeds and result {
     same_cells(reader.row, lines[0])
+      and is_one_line(lines[0])
       and filled_lines(reader.remaining()) == lines[1..]
       and reader.remaining().size < (old reader).remaining().size
   }
@@ -120,6 +123,12 @@ fn next_filled_line(edit reader: csv.Reader) -> Bool fails csv.ParseError {
     invariant filled_lines(reader.remaining()) == lines
     invariant reader.separator_byte() == ',' and not reader.is_exact()
     invariant reader.remaining().size <= (old reader).remaining().size
+
+    // CSV allows this, but two ditto marks look the same, and would swallow the rows between them.
+    // The first such cell begins on the line where its row does.
+    if reader.row.find_where(cell => cell.bytes.find_in(line_breaks) is not none) is some(place) {
+      fail refusal("column {place + 1}", reader.line, "a cell can't span lines")
+    }
 
     if reader.row.any(cell => not cell.is_empty()) { return true }
   }

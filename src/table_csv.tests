@@ -17,7 +17,7 @@ test "a table reads as csv.decode would read it" {
   row = each(
     "",
     "ACME1,ACME,150 ACME",
-    "ACME1,ACME,\" 40 \"\"B\"\",\n310 USD \"",
+    "ACME1,ACME,\" 40 \"\"B\"\", 310 USD \"",
     "ACme1,ACME,150 ACME",
     "ACME1,ACME ,150 ACME",
     "ACME1,ACME,",
@@ -50,6 +50,18 @@ test "a table with no header is refused, at its first line that isn't blank" {
   text = "\n{rows}".replace("\n", each("\n", "\r\n"))
   expect outcome(() => read_rows(text))
     == "refused: root: there's no column with this name{complaint}"
+}
+
+test "a cell that spans lines is reported before anything else that's wrong with its line" {
+  (text, line) = each(
+    ("root,underlying,\"deliverable\n\"\n", 1),
+    ("root,underlying,deliverable\nACME1,ACME,\" 40 \"\"B\"\",\n310 USD \"", 2),
+    ("root,underlying,deliverable\nacme1,ACME,\"\r\"", 2),
+    ("root,underlying,deliverable\n,,\"\n\",extra", 2),
+  )
+
+  expect outcome(() => read_rows(text))
+    == "refused: column 3: a cell can't span lines, on line {line}"
 }
 
 test "a table is refused if a column that's needed is there twice" {

@@ -83,7 +83,7 @@ def check_whole_market(folder):
 def check_control_characters(folder):
     """Neither the feed nor the table can erase what was printed, or add a line to it."""
     symbols = "ACME1:2027-01-15:C:1.000\n\x1b[2J\rBOLT\u202e\n"
-    table = 'root,underlying,deliverable\nACME1,ACME,"150 ACME\nBOLT"\n'
+    table = 'root,underlying,deliverable\nACME1,ACME,"150 ACME\vBOLT"\n'
     (folder / "symbols.txt").write_bytes(symbols.encode())
     (folder / "table.csv").write_bytes(table.encode())
     printed = print_chains(folder, folder / "symbols.txt", folder / "table.csv")

@@ -58,7 +58,7 @@ fn line_of(cells: [Text]) -> Text {
   writer.take_text().trim_suffix("\n")
 }
 
-fn csv_of(entries: [Entry], layout: Layout) -> Text {
+fn lines_of(entries: [Entry], layout: Layout) -> List<Text> {
   columns = columns_of(layout)
   var lines: List<Text> = [line_of(columns.map(column => "{column.written}"))]
   for at, entry in entries {
@@ -69,15 +69,36 @@ fn csv_of(entries: [Entry], layout: Layout) -> Text {
     lines.insert(Int(gap.place) % (lines.size + 1), ",".repeat(gap.commas))
   }
 
+  lines
+}
+
+fn csv_of(lines: [Text], layout: Layout) -> Text {
   mark = if layout.has_mark { "\u{feff}" } else { "" }
   ending = if layout.has_cr { "\r\n" } else { "\n" }
   "{mark}{lines.join(ending)}{if layout.ends_last_line { ending } else { "" }}"
 }
 
-test "a good table is accepted, however it's laid out" (entries: List<Entry>, layout: Layout) {
-  adjustments = AdjustmentTable.from_csv(csv_of(entries, layout))
+fn on_one_line(text: Str) -> Text { text.replace("\r", " ").replace("\n", " ") }
+
+test "a good table is accepted, however it's laid out" (drawn: List<Entry>, layout: Layout) {
+  entries = drawn.map(entry => Entry {
+    ..entry,
+    words: on_one_line(entry.words),
+    note: on_one_line(entry.note),
+  })
+
+  adjustments = AdjustmentTable.from_csv(csv_of(lines_of(entries, layout), layout))
   for at, entry in entries {
     row = row_of(at, entry)
     expect adjustments.terms(row.root) == :adjusted(row)
   }
+}
+
+test "a table is refused at its first cell that spans lines" (drawn: List<Entry>, layout: Layout) {
+  last = Entry { is_under_acme: true, words: each("\r", "\n", "\r\n"), note: "" }
+  lines = lines_of(drawn + [last], layout)
+  at = lines.find_where(line => line != on_one_line(line)) else panic("the last entry has one")
+  expect (AdjustmentTable.from_csv(csv_of(lines, layout)) fails csv.RecordError(e))
+    and e.line == at + 1
+    and "{e.message}" == "a cell can't span lines"
 }
