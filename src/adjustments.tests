@@ -1,6 +1,7 @@
 const split = Adjustment { root: "ACME1", underlying: "ACME", deliverable: "150 ACME" }
 const merger = Adjustment { root: "ACME2", underlying: "BOLT", deliverable: "40 BOLT + 310 USD" }
 const renamed = Adjustment { root: "OLDCO", underlying: "BOLT", deliverable: "25 BOLT" }
+const in_place = Adjustment { root: "ACME", underlying: "ACME", deliverable: "5400.00 USD" }
 
 test "an adjusted root resolves to the underlying that the table names" {
   adjustments = AdjustmentTable.of([split, merger, renamed])
@@ -40,6 +41,13 @@ test "a row can't name a sibling, or any other adjusted root, as its underlying"
   refusal = TableError.underlying_is_adjusted("ACME9", underlying)
   expect (AdjustmentTable.of([split, renamed, row]) fails e) and e == refusal
   expect (AdjustmentTable.of([row, split, renamed]) fails e) and e == refusal
+}
+
+test "a root may be adjusted in place, and be the underlying of other rows" {
+  adjustments = AdjustmentTable.of(each([in_place, split, in_place], [split, split, in_place]))
+  expect adjustments.terms("ACME") == :adjusted(in_place)
+  expect adjustments.terms("ACME1") == :adjusted(split)
+  expect adjustments.underlying(each("ACME", "ACME1")) == "ACME"
 }
 
 test "a table is read from CSV" {
@@ -130,4 +138,21 @@ test "a CSV table that's empty or lacks a column is refused" {
 test "a CSV table can't name a sibling as an underlying" {
   text = "root,underlying,deliverable\nACME2,ACME1,150 ACME\n"
   expect AdjustmentTable.from_csv(text) fails TableError.underlying_is_adjusted("ACME2", "ACME1")
+}
+
+test "an underlying can't end in a digit, or have a row that names another company" {
+  (rows, root, underlying) = each(
+    ("ACME1,ACME1,150 ACME", "ACME1", "ACME1"),
+    ("ACME,BOLT,40 BOLT\nACME1,ACME,60 BOLT", "ACME1", "ACME"),
+    ("ACME,BOLT,40 BOLT\nBOLT,ACME,25 ACME", "ACME", "BOLT"),
+  )
+
+  refusal = TableError.underlying_is_adjusted(Root(root), Root(underlying))
+  expect (AdjustmentTable.from_csv("root,underlying,deliverable\n{rows}") fails TableError(e))
+    and e == refusal
+}
+
+test "a root can't be both adjusted in place and moved" {
+  text = "root,underlying,deliverable\nACME,ACME,5400.00 USD\nACME,BOLT,40 BOLT"
+  expect AdjustmentTable.from_csv(text) fails TableError.conflicting_rows("ACME")
 }

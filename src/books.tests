@@ -1,5 +1,6 @@
 import time { Date }
 import ./adjustments { Adjustment }
+import ./chains { Pair }
 
 const january = Date { year: 2027, month: 1, day: 15 }
 const split = Adjustment { root: "ACME1", underlying: "ACME", deliverable: "150 ACME" }
@@ -47,6 +48,34 @@ test "chains are listed under the underlying that the table names" {
   expect book.chains_under("BOLT").map(chain => chain.root) == ["ACME2"]
   expect book.unlisted_chains().map(chain => chain.root) == ["ACME3", "ACME9"]
   expect book.chains_under(each("ACME1", "ACME3", "OTHER")).is_empty()
+}
+
+test "a root that's adjusted in place and its sibling each have their own chain and deliverable" {
+  rows = each(
+    "ACME1,ACME,8100.00 USD\nACME,ACME,5400.00 USD",
+    "ACME,ACME,5400.00 USD\nACME1,ACME,8100.00 USD",
+  )
+
+  call = "ACME:2027-01-15:C:40.000"
+  put = "ACME1:2027-01-15:P:40.000"
+  book = Book.of(AdjustmentTable.from_csv("root,underlying,deliverable\n{rows}"), [call, put])
+  expect book.underlyings() == ["ACME"]
+
+  chains = book.chains_under("ACME")
+  expect chains.map(chain => chain.terms) == [
+    :adjusted(Adjustment { root: "ACME", underlying: "ACME", deliverable: "5400.00 USD" }),
+    :adjusted(Adjustment { root: "ACME1", underlying: "ACME", deliverable: "8100.00 USD" }),
+  ]
+
+  expect chains[0].pairs(january) == [Pair { strike: 40_000, call: Symbol.parse(call) }]
+  expect chains[1].pairs(january) == [Pair { strike: 40_000, put: Symbol.parse(put) }]
+}
+
+test "a root that's adjusted in place lends nothing to a sibling that has no row" {
+  adjustments = AdjustmentTable.from_csv("root,underlying,deliverable\nACME,ACME,5400.00 USD")
+  book = Book.of(adjustments, ["ACME1:2027-01-15:P:40.000"])
+  expect book.unlisted_chains().map(chain => (chain.root, chain.terms)) == [("ACME1", :unlisted)]
+  expect book.underlyings().is_empty() and book.chains_under("ACME").is_empty()
 }
 
 test "an empty book lists nothing, whatever its table has" {
