@@ -40,7 +40,8 @@ pub type AdjustmentTable { by_root: Map<Root, Adjustment> }
 pub fn AdjustmentTable.of(rows: [Adjustment]) -> AdjustmentTable fails TableError {
   claim succeeds == every row in rows {
     not ends_in_digit(row.underlying) and every other in rows {
-      other.root != row.underlying and (other.root != row.root or other == row)
+      (if other.root == row.underlying { other.underlying == other.root })
+        and (if other.root == row.root { other == row })
     }
   }
 

@@ -34,12 +34,14 @@ fn text_of(contract: Contract) -> Text {
   "{contract.name.root}:{contract.expiry.written}:{side}:{contract.price.written}"
 }
 
-// Keeps the first row for each root, and leaves ACME and BOLT as the underlyings.
+// Keeps the first row for each root, and leaves ACME and BOLT as the underlyings. So those two are
+// only ever adjusted in place.
 fn valid_rows(rows: [Row]) -> List<Adjustment> {
   var valid = List<Adjustment>()
   for row in rows {
-    if row.name is :acme | :bolt or valid.any(kept => kept.root == row.name.root) { continue }
     underlying: Root = if row.is_under_acme { "ACME" } else { "BOLT" }
+    if row.name is :acme | :bolt and underlying != row.name.root { continue }
+    if valid.any(kept => kept.root == row.name.root) { continue }
     valid.push(Adjustment {
       root: Root(row.name.root),
       underlying,
