@@ -7,21 +7,21 @@ SPEC.md leaves these open. Each line says what the package does until the desk d
 - **What does the feed say on the wire?** None is given, so the package sends `SUBSCRIBE`, and the feed answers with a symbol on each line and then `END`. That is one whole listing, and not a stream of prices.
 - **How large may a listing be?** No size is given, but an endless one would use up a program's memory. So by default one is refused whole past 5 million lines or 200 MB, which is over three times a whole market.
 - **Where does a root go that ends in a digit, but isn't in the table?** It parses, so it gets a chain. The chain is marked unlisted and has no underlying, since after a merger ACME2 may not belong to ACME at all.
-- **May the table name an adjusted root as an underlying?** No. That would file one root under its sibling, so the whole table is refused. After a second merger, the desk has to update the older rows. This also means that no underlying's name can end in a digit.
-- **Can a root be adjusted in place, or can a company's own root end in a digit?** Neither can be written down. The rows `ACME,ACME,150 ACME` and `K2,K2,100 K2` each get the whole table refused, so K2's contracts are always unlisted. The alternative is to let a row name its own root as its underlying.
+- **May the table name an adjusted root as an underlying?** Only one that's adjusted in place. Any other would file one root under its sibling, so the whole table is refused. After a second merger, the desk has to update the older rows. No underlying's name can end in a digit.
 - **Does every adjusted root end in a digit?** If not, one that's missing from the table, such as OLDCO or ACME1A, is filed as standard under its own name, with no warning. The alternative is for the desk to list its standard roots too.
 - **What is a deliverable?** The desk's own words, such as `150 ACME`. The package keeps them, and doesn't read them.
 
 ## Rules that must always hold
 1. Formatting a parsed symbol gives back the text that the feed sent.
 2. A strike is a whole number of tenths of a cent, and is never rounded.
-3. An adjusted root resolves to the underlying that the table names, and never to a sibling root.
+3. An adjusted root resolves to the underlying that its row names, and never to a sibling: an underlying never ends in a digit, and always resolves to itself.
 4. Every contract that parses is in exactly one chain, at one strike and expiry.
 5. A chain never pairs a call and a put that have different deliverables.
 6. Every symbol that doesn't parse is collected, with a reason.
 7. A listing that the feed didn't finish is never taken for a whole one.
 8. No text from the feed stops a user's program. A bad line is rejected, and a listing that's too large is refused.
 9. In a CSV table that's accepted, every line of the text below the header is blank or is one row of the table. No line is hidden inside another.
+10. A root's deliverable is the one in its own row, and never its underlying's.
 
 ## Other rules
 - A symbol that's listed twice is one contract. A bad one that's listed twice is rejected twice.

@@ -33,13 +33,15 @@ fn main() {
 | Call | What it does |
 |-|-|
 | `Symbol.parse(text)`, `symbol.text()` | Parse and format a symbol, which has a `root`, an `expiry`, a `side` and a `strike` in tenths of a cent |
-| `AdjustmentTable.from_csv(text)`, `.of(rows)` | Make the table. They fail if a root's rows disagree, or if an underlying is itself an adjusted root |
+| `AdjustmentTable.from_csv(text)`, `.of(rows)` | Make the table. They fail if a root's rows disagree, or if an underlying ends in a digit or has a row that names another company |
 | `adjustments.underlying(root)`, `.terms(root)` | Look a root up. Its terms are `:standard`, `:adjusted(row)` or `:unlisted` |
 | `symbols_in(QuoteFeed.subscribe(feed))` | Returns the feed's whole listing, or fails with a `FeedError` |
 | `Book.of(adjustments, texts)`, `book.add(text)` | File symbols in their chains. Those that don't parse go in `book.rejects` |
 | `book.underlyings()`, `.chains_under(underlying)`, `.unlisted_chains()` | List what the book has, by name |
 | `book.chain(root)`, `.has(symbol)` | Look up one chain, or one contract |
 | `chain.expiries()`, `.pairs(expiry)`, `.pair(expiry, strike)` | Read a chain, earliest expiry and lowest strike first |
+
+A root that doesn't end in a digit can be adjusted *in place*, by a row that names it as its own underlying, such as `ACME,ACME,5400.00 USD`. Its chain is then adjusted, under its own name, so read a chain's `terms` and not its name to tell whether it's standard. Other rows may name that root as their underlying, and each keeps its own chain and deliverable.
 
 A root that ends in a digit but isn't in the table is *unlisted*. It gets a chain, but under no underlying, so check `unlisted_chains()` as well as `rejects`. Any other root that the table lacks is taken to be standard, with no warning.
 
@@ -84,7 +86,8 @@ proved.stet states the main rules. `stet prove` refuses a claim that's only test
 
 - No call panics, whatever the feed sends or the table holds, and no loop runs forever, unless it's waiting for the feed. This doesn't cover running out of memory.
 - Formatting a parsed symbol gives back the original text, and every symbol's text parses back to that symbol. Its strike is exactly the tenths of a cent that the text spells, and its root is a capital followed by capitals and digits.
-- A root in the table resolves to the underlying that its row names. No root resolves to a sibling, meaning a root that has a row or ends in a digit. `AdjustmentTable.of` refuses rows only if they disagree, or name such a root as an underlying.
+- A root in the table resolves to the underlying that its row names. No root resolves to a sibling, meaning a root that ends in a digit, or whose row names another company. An underlying always resolves to itself. `AdjustmentTable.of` refuses rows only if they disagree, or name a sibling as an underlying.
+- A chain is adjusted just when its own root has a row, and it has that row's deliverable, never its underlying's.
 - If a CSV table is accepted, it has the root, underlying and deliverable on each line that isn't blank, and no other rows. Each of those lines has as many cells as the header. No cell holds a CR or an LF, in any column or in the header. This proof starts from the lines of cells that Stet's csv library defines, and that those are the lines of the text is only tested.
 - Every contract that parses is in its own root's chain, at its own expiry and strike, and nowhere else. A book has no contract that it wasn't given.
 - A paired call and put both have their chain's root, and so the same deliverable.

@@ -49,11 +49,29 @@ pub proof fn a_root_without_a_row_is_never_moved(rows: [Adjustment], root: Root)
   }
 }
 
-// A root never lands under one that the desk lists as adjusted, or one that ends in a digit.
+// A root never lands under one that the desk puts under another company, or one that ends in a
+// digit.
 pub proof fn no_root_resolves_to_a_sibling(rows: [Adjustment], root: Root) {
   claim if AdjustmentTable.of(rows) returns adjustments
       and adjustments.underlying(root) is some(underlying) {
-    not rows.any(row => row.root == underlying) and not underlying[underlying.size - 1].is_digit()
+    not rows.any(row => row.root == underlying and row.underlying != underlying)
+      and not underlying[underlying.size - 1].is_digit()
+  }
+}
+
+pub proof fn an_underlying_resolves_to_itself(adjustments: AdjustmentTable, root: Root) {
+  claim if adjustments.underlying(root) is some(underlying) {
+    adjustments.underlying(underlying) == underlying
+  }
+}
+
+// A chain is adjusted just when its own root has a row, whatever its underlying's row says.
+pub proof fn a_chain_has_its_own_deliverable(rows: [Adjustment], texts: [Text], root: Root) {
+  claim if AdjustmentTable.of(rows) returns adjustments
+      and Book.of(adjustments, texts).chain(root) is some(chain) {
+    every row: Adjustment {
+      (chain.terms == :adjusted(row)) == (rows.has(row) and row.root == root)
+    }
   }
 }
 

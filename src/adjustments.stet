@@ -14,7 +14,7 @@ Adjustment is csv.Csv
 // What a root's contracts are on, and what they deliver.
 pub type Terms =
   | standard  // The root is its own underlying, and has the usual deliverable.
-  | adjusted(Adjustment)
+  | adjusted(Adjustment)  // If it's adjusted in place, the root is still its own underlying.
   | unlisted  // The root ends in a digit, but isn't in the table, so its underlying is unknown.
 
 pub type TableError =
@@ -33,7 +33,7 @@ pub TableError is Shown {
 
 pub type AdjustmentTable { by_root: Map<Root, Adjustment> }
   claim every root, row in @by_root {
-    row.root == root and not @by_root.has(row.underlying) and not ends_in_digit(row.underlying)
+    row.root == root and can_be_underlying(@by_root, row.underlying)
   }
 
 // Makes a table from its rows, which can be in any order. A row may be repeated exactly.
@@ -69,11 +69,9 @@ pub fn AdjustmentTable.of(rows: [Adjustment]) -> AdjustmentTable fails TableErro
 
   // Such a row would file one root under its sibling, and following it onward would be a guess.
   for at, row in rows {
-    invariant every done in rows[..at] {
-      not by_root.has(done.underlying) and not ends_in_digit(done.underlying)
-    }
+    invariant every done in rows[..at] { can_be_underlying(by_root, done.underlying) }
 
-    if by_root.has(row.underlying) or ends_in_digit(row.underlying) {
+    if not can_be_underlying(by_root, row.underlying) {
       fail :underlying_is_adjusted(row.root, row.underlying)
     }
   }
@@ -126,14 +124,26 @@ pub fn AdjustmentTable.terms(self, root: Root) -> Terms {
 
 // Returns none if the root is unlisted.
 pub fn AdjustmentTable.underlying(self, root: Root) -> Root? {
-  // An underlying is never an adjusted root, whether or not the table lists it.
-  claim if result is some(underlying) { @terms(underlying) is :standard }
+  // An underlying is a standard root, or one that's adjusted in place.
+  claim if result is some(underlying) {
+    not ends_in_digit(underlying) and match @terms(underlying) {
+      :standard => true
+      :adjusted(row) => row.underlying == underlying
+      :unlisted => false
+    }
+  }
 
   match @terms(root) {
     :standard => root
     :adjusted(row) => row.underlying
     :unlisted => none
   }
+}
+
+// An underlying may have a row of its own, but only one that adjusts it in place.
+fn can_be_underlying(by_root: Map<Root, Adjustment>, root: Root) -> Bool {
+  if by_root.get(root) is some(row) and row.underlying != root { return false }
+  not ends_in_digit(root)
 }
 
 fn ends_in_digit(root: Root) -> Bool {
