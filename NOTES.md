@@ -1,15 +1,7 @@
 # Notes
 
 ## Open questions
-SPEC.md leaves these open. Each line says what the package does until the desk decides otherwise.
-
-- **What is the desk's symbol format?** None is given, so it's `ACME1:2027-01-15:C:42.500`: the root, the expiry, C or P, and the strike in dollars with three places.
-- **What does the feed say on the wire?** None is given, so the package sends `SUBSCRIBE`, and the feed answers with a symbol on each line and then `END`. That is one whole listing, and not a stream of prices.
-- **How large may a listing be?** No size is given, but an endless one would use up a program's memory. So by default one is refused whole past 5 million lines or 200 MB, which is over three times a whole market.
-- **Where does a root go that ends in a digit, but isn't in the table?** It parses, so it gets a chain. The chain is marked unlisted and has no underlying, since after a merger ACME2 may not belong to ACME at all.
-- **May the table name an adjusted root as an underlying?** Only one that's adjusted in place. Any other would file one root under its sibling, so the whole table is refused. After a second merger, the desk has to update the older rows. No underlying's name can end in a digit.
-- **Does every adjusted root end in a digit?** If not, one that's missing from the table, such as OLDCO or ACME1A, is filed as standard under its own name, with no warning. The alternative is for the desk to list its standard roots too.
-- **What is a deliverable?** The desk's own words, such as `150 ACME`. The package keeps them, and doesn't read them.
+None.
 
 ## Rules that must always hold
 1. Formatting a parsed symbol gives back the text that the feed sent.
@@ -24,6 +16,12 @@ SPEC.md leaves these open. Each line says what the package does until the desk d
 10. A root's deliverable is the one in its own row, and never its underlying's.
 
 ## Other rules
+- A symbol is written as `ACME1:2027-01-15:C:42.500`: the root, the expiry, C or P, and the strike in dollars with three places.
+- The package sends the feed `SUBSCRIBE`, and the feed answers with a symbol on each line and then `END`. That is one whole listing, and not a stream of prices.
+- By default, a listing is refused whole past 5 million lines or 200 MB, which is over three times a whole market.
+- A root that ends in a digit, but isn't in the table, gets a chain that's marked unlisted and has no underlying, since after a merger ACME2 may not belong to ACME at all.
+- A deliverable is the desk's own words, such as `150 ACME`. The package keeps them, and doesn't read them.
+- A row may name its own root as its underlying, if that root doesn't end in a digit. A table is refused whole if an underlying ends in a digit, or has a row that names another company. So after a second merger, the desk has to update the older rows.
 - A symbol that's listed twice is one contract. A bad one that's listed twice is rejected twice.
 - A root that doesn't end in a digit is adjusted if the table has a row for it, and standard otherwise.
 - Two adjusted roots have separate chains, even if their rows give the same deliverable.

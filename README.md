@@ -43,7 +43,7 @@ fn main() {
 
 A root that doesn't end in a digit can be adjusted *in place*, by a row that names it as its own underlying, such as `ACME,ACME,5400.00 USD`. Its chain is then adjusted, under its own name, so read a chain's `terms` and not its name to tell whether it's standard. Other rows may name that root as their underlying, and each keeps its own chain and deliverable.
 
-A root that ends in a digit but isn't in the table is *unlisted*. It gets a chain, but under no underlying, so check `unlisted_chains()` as well as `rejects`. Any other root that the table lacks is taken to be standard, with no warning.
+A root that ends in a digit but isn't in the table is *unlisted*. It gets a chain, but under no underlying, so check `unlisted_chains()` as well as `rejects`.
 
 A reject's text and a deliverable are kept as they came, so pass them through `printf.replace_control_chars` before you print them, as the demo does. `Log.line` escapes them itself.
 
@@ -55,6 +55,11 @@ The table's CSV has a header that names the columns `root`, `underlying` and `de
 The feed is sent the line `SUBSCRIBE`, and answers with a symbol on each line and then the line `END`. `NetworkFeed` gives up after 30 seconds of silence, or another `idle_timeout` that you give it. Connecting gets the same time, except that Stet allows a TLS handshake at most 25 seconds. To limit the whole call, wrap it in `tasks.limit_waits`.
 
 So that a runaway feed can't use up your memory, `NetworkFeed` refuses a listing of more than 5 million lines or 200 MB. To change those, set its `max_lines` and `max_bytes`. Within them, the largest book that we could make took about 4 GB, with a new, long root on every line.
+
+## The table's limits
+- No underlying's name can end in a digit. A company whose root does, such as K2, needs a row that gives it another name, such as `K2,KTWO,100 K2`.
+- An adjusted root that doesn't end in a digit, and has no row, is taken to be standard, with no warning.
+- A table's file that was cut short may be accepted, so the desk should replace the file whole.
 
 ## Testing your program
 `with option_chain` gives a test a fake feed, which lists standard, adjusted, unlisted and bad symbols. To choose your own, write `with QuoteFeed = option_chain.FakeFeed { symbols: […] }`, or set its `failure`.

@@ -156,3 +156,12 @@ test "a root can't be both adjusted in place and moved" {
   text = "root,underlying,deliverable\nACME,ACME,5400.00 USD\nACME,BOLT,40 BOLT"
   expect AdjustmentTable.from_csv(text) fails TableError.conflicting_rows("ACME")
 }
+
+test "a company whose root ends in a digit needs another name" {
+  header = "root,underlying,deliverable"
+  expect AdjustmentTable.from_csv("{header}\nK2,KTWO,100 K2").underlying("K2") == "KTWO"
+  expect AdjustmentTable.from_csv("{header}\nK2,K2,100 K2") fails TableError.underlying_is_adjusted(
+    "K2",
+    "K2",
+  )
+}
