@@ -10,9 +10,11 @@ import grants
 import ./src/adjustments
 import ./src/books
 import ./src/chains
+import ./src/deliverables
 import ./src/protocol
 import ./src/strikes
 import ./src/symbols
+import ./src/values
 
 pub type Symbol = symbols.Symbol
 pub type SymbolError = symbols.SymbolError
@@ -30,6 +32,10 @@ pub type Book = books.Book
 pub type Reject = books.Reject
 pub type Chain = chains.Chain
 pub type Pair = chains.Pair
+
+pub type Money = deliverables.Money
+pub type Prices = values.Prices
+pub type WorthError = values.WorthError
 
 pub type FeedError = protocol.FeedError
 

@@ -1,8 +1,10 @@
 // The desk's table of adjusted roots, and what it means for any root.
 
 import csv
+import ./deliverables { Money }
 import ./symbols { Root }
 import ./table_csv { cells_in, is_one_line, read_rows, spells_row }
+import ./values { Prices, WorthError, worth_of }
 
 // What one contract delivers, in the desk's own words, such as "150 ACME".
 pub type Deliverable = Text where not it.is_blank(), "can't be blank"
@@ -138,6 +140,11 @@ pub fn AdjustmentTable.underlying(self, root: Root) -> Root? {
     :adjusted(row) => row.underlying
     :unlisted => none
   }
+}
+
+// Returns what one of the root's contracts delivers: its cash, plus its shares at their prices.
+pub fn AdjustmentTable.worth(self, root: Root, prices: Prices) -> Money fails WorthError {
+  worth_of(root, @terms(root), prices)
 }
 
 // An underlying may have a row of its own, but only one that adjusts it in place.

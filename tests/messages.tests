@@ -1,6 +1,6 @@
 // What a person reads when something is refused.
 
-import option_chain { FeedError, SymbolError, TableError, strike_text }
+import option_chain { FeedError, SymbolError, TableError, WorthError, strike_text }
 
 test "each reason for a reject names the part that's wrong" {
   (reason, part) = each(
@@ -31,4 +31,13 @@ test "a failed subscription says what happened" {
     == "the quote feed listed more than 5 lines, which is NetworkFeed's max_lines"
   expect FeedError.too_many_bytes(5).text()
     == "the quote feed sent more than 5 bytes, which is NetworkFeed's max_bytes"
+}
+
+test "a root that has no worth says why" {
+  expect WorthError.unlisted.text() == "the root isn't in the table, so its deliverable is unknown"
+  expect WorthError.unreadable_deliverable.text()
+    == "the deliverable can't be read as shares and cash"
+  expect WorthError.missing_price("ACME").text() == "there's no price for ACME"
+  expect WorthError.worth_too_large.text()
+    == "the root's worth in tenths of a cent doesn't fit in 63 bits"
 }

@@ -1,0 +1,54 @@
+// What a root's contracts are worth, at the share prices that a program gives.
+
+import ./adjustments { Terms }
+import ./deliverables { Money, Part, read_parts }
+import ./symbols { Root }
+
+// The price of one share, by its name.
+pub type Prices = Map<Root, Money>
+
+// Why a root has no worth. If several of these apply, it's the first.
+pub type WorthError =
+  | unlisted
+  | unreadable_deliverable
+  | missing_price(name: Root)  // the first name in the deliverable that lacks one
+  | worth_too_large
+
+pub WorthError is Shown {
+  fn text(self) -> Text {
+    match self {
+      :unlisted => "the root isn't in the table, so its deliverable is unknown"
+      :unreadable_deliverable => "the deliverable can't be read as shares and cash"
+      :missing_price(name) => "there's no price for {name}"
+      :worth_too_large => "the root's worth in tenths of a cent doesn't fit in 63 bits"
+    }
+  }
+}
+
+const standard_shares = 100
+
+// Returns what one contract delivers: its cash, plus its shares at their prices.
+internal fn worth_of(root: Root, terms: Terms, prices: Prices) -> Money fails WorthError {
+  parts: List<Part> = match terms {
+    :standard => [:shares(standard_shares, root)]
+    :adjusted(row) => read_parts(row) else fail :unreadable_deliverable
+    :unlisted => fail :unlisted
+  }
+
+  total_of(parts, prices)
+}
+
+fn total_of(parts: [Part], prices: Prices) -> Money fails WorthError {
+  // This is none once it's too large. The loop goes on, since a missing price outranks that.
+  var total: Money? = 0
+  for part in parts {
+    value: i128 = match part {
+      :cash(amount) => amount
+      :shares(count, name) => i128(count) * (prices.get(name) else fail :missing_price(name))
+    }
+
+    if total is some(so_far) { total = Money.of(so_far + value) }
+  }
+
+  total else fail :worth_too_large
+}
