@@ -36,6 +36,7 @@ pub type Pair = chains.Pair
 pub type Money = deliverables.Money
 pub type Prices = values.Prices
 pub type WorthError = values.WorthError
+pub type ValueTooLarge = values.ValueTooLarge
 
 pub type FeedError = protocol.FeedError
 

@@ -2,9 +2,9 @@
 
 import csv
 import ./deliverables { Money }
-import ./symbols { Root }
+import ./symbols { Root, Symbol }
 import ./table_csv { cells_in, is_one_line, read_rows, spells_row }
-import ./values { Prices, WorthError, worth_of }
+import ./values { Prices, ValueTooLarge, WorthError, intrinsic_value_of, worth_of }
 
 // What one contract delivers, in the desk's own words, such as "150 ACME".
 pub type Deliverable = Text where not it.is_blank(), "can't be blank"
@@ -145,6 +145,12 @@ pub fn AdjustmentTable.underlying(self, root: Root) -> Root? {
 // Returns what one of the root's contracts delivers: its cash, plus its shares at their prices.
 pub fn AdjustmentTable.worth(self, root: Root, prices: Prices) -> Money fails WorthError {
   worth_of(root, @terms(root), prices)
+}
+
+// Returns what exercising the contract gains, or zero. Exercising costs 100 times the strike.
+pub fn AdjustmentTable.intrinsic_value(self, symbol: Symbol, prices: Prices) -> Money
+    fails WorthError | ValueTooLarge {
+  intrinsic_value_of(symbol, @worth(symbol.root, prices))
 }
 
 // An underlying may have a row of its own, but only one that adjusts it in place.

@@ -2,7 +2,8 @@
 
 import ./adjustments { Terms }
 import ./deliverables { Money, Part, read_parts }
-import ./symbols { Root }
+import ./strikes { Strike }
+import ./symbols { Root, Symbol }
 
 // The price of one share, by its name.
 pub type Prices = Map<Root, Money>
@@ -25,7 +26,17 @@ pub WorthError is Shown {
   }
 }
 
+// The root has a worth, but this contract's intrinsic value doesn't fit.
+pub data ValueTooLarge {}
+
+pub ValueTooLarge is Shown {
+  fn text(self) -> Text {
+    "the intrinsic value in tenths of a cent doesn't fit in 63 bits"
+  }
+}
+
 const standard_shares = 100
+const strike_multiplier = 100
 
 // Returns what one contract delivers: its cash, plus its shares at their prices.
 internal fn worth_of(root: Root, terms: Terms, prices: Prices) -> Money fails WorthError {
@@ -52,3 +63,16 @@ fn total_of(parts: [Part], prices: Prices) -> Money fails WorthError {
 
   total else fail :worth_too_large
 }
+
+// Returns what exercising the contract gains, or zero, if its root has this worth.
+internal fn intrinsic_value_of(symbol: Symbol, worth: Money) -> Money fails ValueTooLarge {
+  gain = match symbol.side {
+    :call => worth - exercise_cost(symbol.strike)
+    :put => exercise_cost(symbol.strike) - worth
+  }
+
+  Money.of(max(gain, 0)) else fail ValueTooLarge {}
+}
+
+// A cost may be too large for an Int when the value isn't.
+fn exercise_cost(strike: Strike) -> i128 { i128(strike) * strike_multiplier }

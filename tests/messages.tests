@@ -1,6 +1,6 @@
 // What a person reads when something is refused.
 
-import option_chain { FeedError, SymbolError, TableError, WorthError, strike_text }
+import option_chain { FeedError, SymbolError, TableError, ValueTooLarge, WorthError, strike_text }
 
 test "each reason for a reject names the part that's wrong" {
   (reason, part) = each(
@@ -40,4 +40,8 @@ test "a root that has no worth says why" {
   expect WorthError.missing_price("ACME").text() == "there's no price for ACME"
   expect WorthError.worth_too_large.text()
     == "the root's worth in tenths of a cent doesn't fit in 63 bits"
+}
+
+test "a value that's too large says so" {
+  expect ValueTooLarge {}.text() == "the intrinsic value in tenths of a cent doesn't fit in 63 bits"
 }
