@@ -32,6 +32,7 @@ pub type Book = books.Book
 pub type Reject = books.Reject
 pub type Chain = chains.Chain
 pub type Pair = chains.Pair
+pub type PairCount = chains.PairCount
 
 pub type Money = deliverables.Money
 pub type Prices = values.Prices

@@ -2,11 +2,16 @@
 
 import time { Date }
 import ./adjustments { Terms }
+import ./deliverables { Money }
 import ./strikes { Strike }
 import ./symbols { Root, Symbol }
+import ./values { Prices, WorthError, distance_from_money, worth_of }
 
 // The call and the put at one strike. One of them may be missing, but not both.
 pub data Pair { strike: Strike, call: Symbol? = none, put: Symbol? = none }
+
+// How many pairs a ladder may have on each side of the money.
+pub type PairCount = Int where it >= 0
 
 // A root has one deliverable, so keeping each root apart is what keeps deliverables apart.
 pub type Chain {
@@ -89,6 +94,25 @@ pub fn Chain.pairs(self, expiry: Date) -> List<Pair> {
 
   pairs = @by_expiry.get(expiry) else return []
   pairs.values().sorted_by(pair => pair.strike)
+}
+
+// Returns what one of the chain's contracts delivers: its cash, plus its shares at their prices.
+pub fn Chain.worth(self, prices: Prices) -> Money fails WorthError {
+  worth_of(@root, @terms, prices)
+}
+
+// Lists the pair that's at the money, with up to `count` pairs on each side of it, lowest strike
+// first. It's empty if the chain lacks the expiry.
+pub fn Chain.ladder(self, expiry: Date, prices: Prices, count: PairCount) -> List<Pair>
+    fails WorthError {
+  worth = @worth(prices)
+  pairs = @pairs(expiry)
+
+  // Of two that are equally near, this finds the first, which has the lower strike.
+  middle = pairs.find_min_by(pair => distance_from_money(pair.strike, worth)) else return []
+  below = min(count, middle)
+  above = min(count, pairs.size - 1 - middle)
+  pairs[middle - below..middle + above + 1]
 }
 
 // The rest of this file is only for the proofs.

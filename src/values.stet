@@ -74,5 +74,10 @@ internal fn intrinsic_value_of(symbol: Symbol, worth: Money) -> Money fails Valu
   Money.of(max(gain, 0)) else fail ValueTooLarge {}
 }
 
+// Returns how far the cost of exercising at this strike is from the root's worth.
+internal fn distance_from_money(strike: Strike, worth: Money) -> i128 {
+  (exercise_cost(strike) - worth).abs()
+}
+
 // A cost may be too large for an Int when the value isn't.
 fn exercise_cost(strike: Strike) -> i128 { i128(strike) * strike_multiplier }
