@@ -30,6 +30,7 @@ pub type TableError = adjustments.TableError
 
 pub type Book = books.Book
 pub type Reject = books.Reject
+pub type UnvaluedChain = books.UnvaluedChain
 pub type Chain = chains.Chain
 pub type Pair = chains.Pair
 pub type PairCount = chains.PairCount

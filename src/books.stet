@@ -3,9 +3,13 @@
 import ./adjustments { AdjustmentTable }
 import ./chains { Chain }
 import ./symbols { Root, Symbol, SymbolError, spelling }
+import ./values { Prices, WorthError }
 
 // A text that didn't parse.
 pub data Reject { text: Text, reason: SymbolError }
+
+// A chain that has no worth.
+pub data UnvaluedChain { root: Root, reason: WorthError }
 
 // A book keeps one table for life, so a root can't change its deliverable between a call and a put.
 pub type Book {
@@ -135,6 +139,26 @@ pub fn Book.unlisted_chains(self) -> List<read Chain> {
   claim lists_chains_under(self, none, result)
 
   @chains_in_group(none)
+}
+
+// Lists the chains that have no worth at these prices, by root, whatever their underlyings.
+pub fn Book.unvalued_chains(self, prices: Prices) -> List<UnvaluedChain> {
+  var unvalued = List<UnvaluedChain>()
+  for root in @roots() {
+    _ = @adjustments.worth(root, prices) catch reason {
+      unvalued.push(UnvaluedChain { root, reason })
+    }
+  }
+
+  unvalued
+}
+
+// Lists the roots that have a chain, by name.
+fn Book.roots(self) -> List<Root> {
+  var roots = List<Root>()
+  for _, group in @by_underlying { roots += group.keys() }
+
+  roots.sorted()
 }
 
 // The list has the chain of each root that resolves to `underlying`, once, and no others.
