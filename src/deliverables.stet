@@ -1,7 +1,7 @@
 // Reads a row's deliverable, such as "40 BOLT + 310.00 USD", as cash and shares.
 
 import ./adjustments { Adjustment }
-import ./symbols { Root }
+import ./symbols { Root, is_root_spelling }
 
 // Money in whole tenths of a cent, so 42_500 is $42.50.
 pub type Money = Int where it >= 0
@@ -13,8 +13,65 @@ pub type Part = cash(Money) | shares(count: ShareCount, name: Root)
 const cash_name = "USD"
 const max_digits = 12
 
+// The text of each part, with its spaces.
+pub spec fn part_texts(row: Adjustment) -> List<List<u8>> { row.deliverable.bytes.parts('+') }
+
+pub spec fn is_readable(row: Adjustment) -> Bool {
+  every text in part_texts(row) {
+    is_part(text) and not (name_in(text) == "USD" and row.underlying == "USD")
+  }
+}
+
+// Whether these are all of the parts that the row's deliverable spells, in order.
+pub spec fn spells_parts(row: Adjustment, parts: [Part]) -> Bool {
+  parts.size == part_texts(row).size
+    and every at in 0..parts.size { spells_part(part_texts(row)[at], parts[at]) }
+}
+
+spec fn spells_part(text: [u8], part: Part) -> Bool {
+  match part {
+    :cash(tenths) => name_in(text) == "USD" and tenths == tenths_in(amount_in(text))
+    :shares(count, name) => name != "USD"
+      and name.bytes == name_in(text)
+      and count == value_of_digits(amount_in(text), 10)
+  }
+}
+
+spec fn is_part(text: [u8]) -> Bool {
+  if name_in(text) == "USD" { return is_cash(amount_in(text)) }
+  is_root_spelling(name_in(text)) and has_digits(amount_in(text), 12)
+}
+
+// A part's amount is its first word, and its name is all the rest.
+spec fn amount_in(text: [u8]) -> [u8] { text.trim_chars(" ").cut(' ').0 }
+
+spec fn name_in(text: [u8]) -> [u8] {
+  (text.trim_chars(" ").cut(' ').1 else []).trim_start_chars(" ")
+}
+
+spec fn is_cash(amount: [u8]) -> Bool {
+  (dollars, after_point) = amount.cut('.')
+  has_digits(dollars, 12) and if after_point is some(places) { has_digits(places, 3) }
+}
+
+spec fn tenths_in(amount: [u8]) -> Int {
+  (dollars, after_point) = amount.cut('.')
+  places = (after_point else []) + ['0', '0', '0']
+  1000 * value_of_digits(dollars, 10)
+    + 100 * digit_of(places[0])
+    + 10 * digit_of(places[1])
+    + digit_of(places[2])
+}
+
+spec fn has_digits(text: [u8], most: Int) -> Bool {
+  1 <= text.size <= most and every byte in text { '0' <= byte <= '9' }
+}
+
 // Returns the parts in the order that they're written, or none if any of them is unreadable.
 internal fn read_parts(row: Adjustment) -> List<Part>? {
+  claim (result is not none) == is_readable(row)
+  claim if result is some(parts) { spells_parts(row, parts) }
+
   var parts = List<Part>()
   for text in row.deliverable.split('+') {
     part = try read_part(text)
@@ -28,6 +85,9 @@ internal fn read_parts(row: Adjustment) -> List<Part>? {
 }
 
 fn read_part(text: Str) -> Part? {
+  claim (result is not none) == is_part(text)
+  claim if result is some(part) { spells_part(text, part) }
+
   (amount, some(rest)) = text.trim_chars(" ").cut(' ') else return none
   name = try Root.of(rest.trim_start_chars(" "))
   if name == cash_name {
@@ -38,6 +98,9 @@ fn read_part(text: Str) -> Part? {
 }
 
 fn read_cash(amount: Str) -> Money? {
+  claim (result is not none) == is_cash(amount)
+  claim if result is some(tenths) { tenths == tenths_in(amount) }
+
   (whole, after_point) = amount.cut('.')
   dollars = try read_whole(whole)
   places = after_point else return dollars * 1000
@@ -52,5 +115,10 @@ fn read_cash(amount: Str) -> Money? {
 }
 
 fn read_whole(digits: Str) -> Int? {
+  claim (result is not none) == has_digits(digits, 12)
+  claim if result is some(number) {
+    number == value_of_digits(digits, 10) and 0 <= number < 1_000_000_000_000
+  }
+
   if digits.size > max_digits { none } else { digits.parse_digits(10) }
 }
