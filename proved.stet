@@ -4,9 +4,11 @@
 must be proved
 
 import time { Date }
-import ./option_chain { Adjustment, AdjustmentTable, Book, Root, Strike, Symbol }
+import ./option_chain { Adjustment, AdjustmentTable, Book, Prices, Root, Strike, Symbol }
+import ./src/deliverables { Part, is_readable }
 import ./src/symbols { spelling }
 import ./src/table_csv { cells_in, has_cell }
+import ./src/values { delivers, exact_total, first_unpriced }
 
 pub proof fn formatting_undoes_parsing(text: Str) {
   claim if Symbol.parse(text) returns symbol { symbol.text() == text }
@@ -139,5 +141,55 @@ pub proof fn a_pair_has_one_deliverable(book: Book, root: Root, expiry: Date) {
       (if pair.call is some(call) { book.adjustments.terms(call.root) == chain.terms })
         and (if pair.put is some(put) { book.adjustments.terms(put.root) == chain.terms })
     }
+  }
+}
+
+pub proof fn an_unknown_deliverable_has_no_worth(
+  adjustments: AdjustmentTable,
+  root: Root,
+  prices: Prices,
+) {
+  claim (adjustments.worth(root, prices) fails :unlisted) == (adjustments.terms(root) is :unlisted)
+  claim (adjustments.worth(root, prices) fails :unreadable_deliverable)
+    == (adjustments.terms(root) is :adjusted(row) and not is_readable(row))
+}
+
+pub proof fn a_known_deliverable_is_valued_exactly(
+  adjustments: AdjustmentTable,
+  root: Root,
+  prices: Prices,
+  parts: [Part],
+) {
+  require delivers(root, adjustments.terms(root), parts)
+
+  claim if first_unpriced(parts, prices) is some(name) {
+    (adjustments.worth(root, prices) fails reason) and reason == :missing_price(name)
+  } else if exact_total(parts, prices) > Int.max_value() {
+    adjustments.worth(root, prices) fails :worth_too_large
+  } else {
+    adjustments.worth(root, prices) == exact_total(parts, prices)
+  }
+}
+
+// A trader is never shown a worth that leaves a part out, or that guesses at a price.
+pub proof fn no_worth_is_partial(adjustments: AdjustmentTable, root: Root, prices: Prices) {
+  claim if adjustments.worth(root, prices) returns worth {
+    any parts: List<Part> {
+      delivers(root, adjustments.terms(root), parts) and every part in parts {
+        match part {
+          :cash(amount) => amount <= worth
+          :shares(count, name) => prices.get(name) is some(price) and count * price <= worth
+        }
+      }
+    }
+  }
+}
+
+pub proof fn a_chain_has_its_roots_worth(book: Book, root: Root, prices: Prices) {
+  claim if book.chain(root) is some(chain) {
+    (if book.adjustments.worth(root, prices) returns worth { chain.worth(prices) == worth })
+      and (if book.adjustments.worth(root, prices) fails reason {
+        (chain.worth(prices) fails own) and own == reason
+      })
   }
 }

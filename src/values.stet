@@ -1,7 +1,7 @@
 // What a root's contracts are worth, at the share prices that a program gives.
 
 import ./adjustments { Terms }
-import ./deliverables { Money, Part, read_parts }
+import ./deliverables { Money, Part, is_readable, read_parts, spells_parts }
 import ./strikes { Strike }
 import ./symbols { Root, Symbol }
 
@@ -38,6 +38,35 @@ pub ValueTooLarge is Shown {
 const standard_shares = 100
 const strike_multiplier = 100
 
+// Whether these parts are all that one of the root's contracts delivers.
+pub spec fn delivers(root: Root, terms: Terms, parts: [Part]) -> Bool {
+  match terms {
+    :standard => parts == [:shares(100, root)]
+    :adjusted(row) => is_readable(row) and spells_parts(row, parts)
+    :unlisted => false
+  }
+}
+
+// The first name of shares that has no price.
+pub spec fn first_unpriced(parts: [Part], prices: Prices) -> Root? {
+  at = try parts.find_where(part => part is :shares(_, name) and not prices.has(name))
+  if parts[at] is :shares(_, name) { name } else { none }
+}
+
+// This has no limit on its size. It only means something if every name has a price.
+pub spec fn exact_total(parts: [Part], prices: Prices) -> Int {
+  parts.sum(part => exact_value(part, prices))
+}
+
+spec fn exact_value(part: Part, prices: Prices) -> Int {
+  claim result >= 0
+
+  match part {
+    :cash(amount) => amount
+    :shares(count, name) => count * (prices.get(name) else 0)
+  }
+}
+
 // Returns what one contract delivers: its cash, plus its shares at their prices.
 internal fn worth_of(root: Root, terms: Terms, prices: Prices) -> Money fails WorthError {
   parts: List<Part> = match terms {
@@ -50,9 +79,24 @@ internal fn worth_of(root: Root, terms: Terms, prices: Prices) -> Money fails Wo
 }
 
 fn total_of(parts: [Part], prices: Prices) -> Money fails WorthError {
+  claim if first_unpriced(parts, prices) is some(name) {
+    (fails reason) and reason == :missing_price(name)
+  } else if exact_total(parts, prices) > Int.max_value() {
+    fails :worth_too_large
+  } else {
+    succeeds and result == exact_total(parts, prices)
+  }
+
   // This is none once it's too large. The loop goes on, since a missing price outranks that.
   var total: Money? = 0
-  for part in parts {
+  for at, part in parts {
+    invariant first_unpriced(parts[..at], prices) is none
+    invariant if total is some(so_far) {
+      so_far == exact_total(parts[..at], prices)
+    } else {
+      exact_total(parts[..at], prices) > Int.max_value()
+    }
+
     value: i128 = match part {
       :cash(amount) => amount
       :shares(count, name) => i128(count) * (prices.get(name) else fail :missing_price(name))
