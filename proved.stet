@@ -4,7 +4,10 @@
 must be proved
 
 import time { Date }
-import ./option_chain { Adjustment, AdjustmentTable, Book, Prices, Root, Strike, Symbol }
+import ./option_chain {
+  Adjustment, AdjustmentTable, Book, Chain, PairCount, Prices, Root, Strike, Symbol, ValueTooLarge,
+  WorthError,
+}
 import ./src/deliverables { Part, is_readable }
 import ./src/symbols { spelling }
 import ./src/table_csv { cells_in, has_cell }
@@ -191,5 +194,71 @@ pub proof fn a_chain_has_its_roots_worth(book: Book, root: Root, prices: Prices)
       and (if book.adjustments.worth(root, prices) fails reason {
         (chain.worth(prices) fails own) and own == reason
       })
+  }
+}
+
+pub proof fn an_intrinsic_value_is_exact(
+  adjustments: AdjustmentTable,
+  symbol: Symbol,
+  prices: Prices,
+) {
+  claim if adjustments.worth(symbol.root, prices) returns worth {
+    cost = 100 * symbol.strike
+    gain = if symbol.side is :call { worth - cost } else { cost - worth }
+    if gain > Int.max_value() {
+      adjustments.intrinsic_value(symbol, prices) fails ValueTooLarge {}
+    } else {
+      adjustments.intrinsic_value(symbol, prices) == max(gain, 0)
+    }
+  }
+
+  claim if adjustments.worth(symbol.root, prices) fails reason {
+    (adjustments.intrinsic_value(symbol, prices) fails WorthError(given)) and given == reason
+  }
+}
+
+// A trader is never shown a gain on both sides of a strike, or more than a contract could pay.
+pub proof fn no_intrinsic_value_is_inflated(
+  adjustments: AdjustmentTable,
+  symbol: Symbol,
+  prices: Prices,
+) {
+  claim if adjustments.intrinsic_value(Symbol { ..symbol, side: :call }, prices) returns call
+      and adjustments.intrinsic_value(Symbol { ..symbol, side: :put }, prices) returns put {
+    (call == 0 or put == 0)
+      and call <= adjustments.worth(symbol.root, prices)
+      and put <= 100 * symbol.strike
+  }
+}
+
+// A ladder never shows another chain's pair, or hides a strike between two that it shows.
+pub proof fn a_ladder_has_no_gap(chain: Chain, expiry: Date, prices: Prices, count: PairCount) {
+  claim if chain.ladder(expiry, prices, count) returns ladder {
+    every pair in ladder { chain.pair(expiry, pair.strike) == pair }
+  }
+
+  claim if chain.ladder(expiry, prices, count) returns ladder {
+    every at in 1..ladder.size {
+      ladder[at - 1].strike < ladder[at].strike and every strike: Strike {
+        if ladder[at - 1].strike < strike < ladder[at].strike { chain.pair(expiry, strike) is none }
+      }
+    }
+  }
+}
+
+// Whichever strike the chain has, the ladder shows one that's at least as near the money.
+pub proof fn a_ladder_never_misses_the_money(
+  chain: Chain,
+  expiry: Date,
+  prices: Prices,
+  count: PairCount,
+  strike: Strike,
+) {
+  require chain.pair(expiry, strike) is not none
+
+  claim if chain.worth(prices) returns worth {
+    any pair in chain.ladder(expiry, prices, count) {
+      (100 * pair.strike - worth).abs() <= (100 * strike - worth).abs()
+    }
   }
 }

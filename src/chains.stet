@@ -105,6 +105,11 @@ pub fn Chain.worth(self, prices: Prices) -> Money fails WorthError {
 // first. It's empty if the chain lacks the expiry.
 pub fn Chain.ladder(self, expiry: Date, prices: Prices, count: PairCount) -> List<Pair>
     fails WorthError {
+  claim if @worth(prices) fails reason { (fails given) and given == reason }
+  claim if @worth(prices) returns worth {
+    succeeds and is_ladder(result, @pairs(expiry), worth, count)
+  }
+
   worth = @worth(prices)
   pairs = @pairs(expiry)
 
@@ -113,6 +118,26 @@ pub fn Chain.ladder(self, expiry: Date, prices: Prices, count: PairCount) -> Lis
   below = min(count, middle)
   above = min(count, pairs.size - 1 - middle)
   pairs[middle - below..middle + above + 1]
+}
+
+// Whether `ladder` is the run of `pairs` that's within `count` places of the one at the money.
+pub spec fn is_ladder(ladder: [Pair], pairs: [Pair], worth: Int, count: Int) -> Bool {
+  if pairs.size == 0 { return ladder.size == 0 }
+  any at in 0..pairs.size {
+    is_at_the_money(pairs[at], pairs, worth)
+      and ladder == pairs[max(at - count, 0)..min(at + count + 1, pairs.size)]
+  }
+}
+
+spec fn is_at_the_money(pair: Pair, pairs: [Pair], worth: Int) -> Bool {
+  every other in pairs {
+    gap(pair, worth) < gap(other, worth)
+      or (gap(pair, worth) == gap(other, worth) and pair.strike <= other.strike)
+  }
+}
+
+spec fn gap(pair: Pair, worth: Int) -> Int {
+  max(100 * pair.strike - worth, worth - 100 * pair.strike)
 }
 
 // The rest of this file is only for the proofs.
