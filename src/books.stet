@@ -143,8 +143,32 @@ pub fn Book.unlisted_chains(self) -> List<read Chain> {
 
 // Lists the chains that have no worth at these prices, by root, whatever their underlyings.
 pub fn Book.unvalued_chains(self, prices: Prices) -> List<UnvaluedChain> {
+  claim every at in 1..result.size { result[at - 1].root < result[at].root }
+  claim every entry in result {
+    @chain(entry.root) is not none
+      and entry.reason == why_no_worth(@adjustments, entry.root, prices)
+  }
+
+  claim every root: Root {
+    if @chain(root) is not none and why_no_worth(@adjustments, root, prices) is not none {
+      any entry in result { entry.root == root }
+    }
+  }
+
   var unvalued = List<UnvaluedChain>()
-  for root in @roots() {
+  roots = @roots()
+  for at, root in roots {
+    invariant every place in 1..unvalued.size { unvalued[place - 1].root < unvalued[place].root }
+    invariant every entry in unvalued {
+      roots[..at].has(entry.root) and entry.reason == why_no_worth(@adjustments, entry.root, prices)
+    }
+
+    invariant every done in roots[..at] {
+      if why_no_worth(@adjustments, done, prices) is not none {
+        any entry in unvalued { entry.root == done }
+      }
+    }
+
     _ = @adjustments.worth(root, prices) catch reason {
       unvalued.push(UnvaluedChain { root, reason })
     }
@@ -153,12 +177,25 @@ pub fn Book.unvalued_chains(self, prices: Prices) -> List<UnvaluedChain> {
   unvalued
 }
 
+spec fn why_no_worth(adjustments: AdjustmentTable, root: Root, prices: Prices) -> WorthError? {
+  if adjustments.worth(root, prices) fails reason { reason } else { none }
+}
+
 // Lists the roots that have a chain, by name.
 fn Book.roots(self) -> List<Root> {
-  var roots = List<Root>()
-  for _, group in @by_underlying { roots += group.keys() }
+  claim every at in 1..result.size { result[at - 1] < result[at] }
+  claim every root: Root { result.has(root) == (@chain(root) is not none) }
 
-  roots.sorted()
+  var roots = Set<Root>()
+  for _, group in @by_underlying {
+    invariant every root: Root {
+      roots.has(root) == (@chain(root) is not none and not _rest.has(@adjustments.underlying(root)))
+    }
+
+    roots.extend(group.keys())
+  }
+
+  roots.keys().sorted()
 }
 
 // The list has the chain of each root that resolves to `underlying`, once, and no others.
