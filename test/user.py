@@ -7,12 +7,28 @@ from pathlib import Path
 PROGRAM = """\
 must not panic
 
-import desk/option_chain { AdjustmentTable, Book }
+import desk/option_chain { AdjustmentTable, Book, Prices, strike_text }
+
+fn print_ladders(book: Book, prices: Prices) {
+  for chain in book.chains_under("ACME") {
+    for expiry in chain.expiries() {
+      ladder = chain.ladder(expiry, prices, 2) catch _ { break }
+      for pair in ladder {
+        call = pair.call else continue
+        value = book.adjustments.intrinsic_value(call, prices) catch _ { continue }
+        Console.print("{call} {strike_text(value)}")
+      }
+    }
+  }
+
+  for chain in book.unvalued_chains(prices) { Console.print("{chain.root}: {chain.reason}") }
+}
 
 fn main() {
   adjustments = AdjustmentTable.from_csv("root,underlying,deliverable\\nACME1,ACME,150 ACME\\n")
   book = Book.of(adjustments, ["ACME1:2027-01-15:C:42.500", "junk"])
   Console.print("{book.underlyings()} {book.rejects.size}")
+  print_ladders(book, Map.of_pairs([("ACME", 30_000)]))
 }
 """
 

@@ -1,0 +1,57 @@
+// Values the longest listing that the feed allows by default, and a very long deliverable.
+
+import option_chain { Adjustment, AdjustmentTable, Book, Prices, Root, Symbol, strike_text }
+import time { Date }
+
+const max_lines = 5_000_000
+const january = Date { year: 2027, month: 1, day: 15 }
+
+fn ensure(holds: Bool) {
+  if not holds { panic("a wrong answer") }
+}
+
+fn check_many_strikes() {
+  var book = Book.new(AdjustmentTable.of([]))
+  for at in 0..max_lines {
+    book.add("ACME:{january}:C:{strike_text(at * 7919 % max_lines)}")
+  }
+
+  chain = book.chain("ACME") else panic("ACME has contracts")
+  prices: Prices = Map.of_pairs([("ACME", 30_000)])
+  ensure(chain.ladder(january, prices, 1).map(pair => pair.strike) == [29_999, 30_000, 30_001])
+
+  pairs = chain.ladder(january, prices, Int.max_value())
+  ensure(pairs.size == max_lines)
+  for call in pairs.filter_map(pair => pair.call) {
+    ensure(book.adjustments.intrinsic_value(call, prices) == 100 * max(30_000 - call.strike, 0))
+  }
+}
+
+// This uses a tenth of the limit, since a book with a new root on every line takes about 4 GB.
+fn check_many_chains() {
+  var book = Book.new(AdjustmentTable.of([]))
+  for at in 0..max_lines / 10 { book.add("R{at}X:{january}:C:1.000") }
+
+  unvalued = book.unvalued_chains(Map.of_pairs([("R7X", 1)]))
+  ensure(unvalued.size == max_lines / 10 - 1)
+  ensure(unvalued.all(chain => chain.reason == :missing_price(chain.root)))
+}
+
+fn check_many_parts() {
+  deliverable = "{"999999999999 ACME + 0.001 USD + ".repeat(1_000_000)}1 BOLT"
+  adjustments = AdjustmentTable.of([Adjustment { root: "ACME1", underlying: "ACME", deliverable }])
+  ensure(adjustments.worth("ACME1", Map.of_pairs([("ACME", 1), ("BOLT", 7)])) == 10.pow(18) + 7)
+
+  _ = adjustments.worth("ACME1", Map.of_pairs([("ACME", Int.max_value())])) catch reason {
+    ensure(reason == :missing_price("BOLT"))
+    return
+  }
+
+  panic("BOLT has no price")
+}
+
+fn main() {
+  check_many_strikes()
+  check_many_chains()
+  check_many_parts()
+}
