@@ -1,5 +1,5 @@
 # option_chain
-A Stet package that dials the desk's quote feed, parses its option symbols, and groups them into chains: by underlying, then by expiry, then by strike, with the call and the put paired. An adjusted root gets its own chain, under the underlying that the desk's table names.
+A Stet package that dials the desk's quote feed, parses its option symbols, and groups them into chains: by underlying, then by expiry, then by strike, with the call and the put paired. An adjusted root gets its own chain, under the underlying that the desk's table names. Given share prices, it values each root's deliverable, and finds the strikes near the money.
 
 ## Using it
 Add it with `stet add PATH/TO/THIS/FOLDER desk/option_chain`. In package.stet, put `may use network, tasks` below its entry, and `may connect to quotes.example:7411` in your program's limits.
@@ -47,10 +47,52 @@ A root that ends in a digit but isn't in the table is *unlisted*. It gets a chai
 
 A reject's text and a deliverable are kept as they came, so pass them through `printf.replace_control_chars` before you print them, as the demo does. `Log.line` escapes them itself.
 
+## Values and ladders
+For an adjusted root the share price misleads. With ACME at 30.000, a root that delivers `150 ACME` is at the money at 45.000, so a ladder is built around the root's *worth*, which is what one contract delivers: its cash, plus its shares at their prices. Prices and answers are `Money`, in whole tenths of a cent.
+
+```stet
+import desk/option_chain { Book, Prices, strike_text }
+import time { Date }
+
+fn print_ladders(book: Book, expiry: Date) {
+  prices: Prices = Map.of_pairs([("ACME", 30_000), ("BOLT", 7125)])
+  for chain in book.chains_under("ACME") {
+    // The pair that's at the money, and up to two on each side of it.
+    ladder = chain.ladder(expiry, prices, 2) catch reason {
+      Console.print("{chain.root} can't be valued: {reason}")
+      continue
+    }
+
+    for pair in ladder {
+      Console.print("{chain.root} {strike_text(pair.strike)}")
+      if pair.call is some(call) {
+        value = book.adjustments.intrinsic_value(call, prices)
+        Console.print("  the call's intrinsic value is {strike_text(value)}")
+      }
+    }
+  }
+}
+```
+
+| Call | What it does |
+|-|-|
+| `adjustments.worth(root, prices)`, `chain.worth(prices)` | Return a root's worth. A standard root delivers 100 shares of its own name. A name's price is looked up as it's written, and never through the table |
+| `adjustments.intrinsic_value(symbol, prices)` | For a call, returns the worth less the cost of exercising, which is 100 times the strike. For a put, that cost less the worth. Neither is below zero |
+| `chain.ladder(expiry, prices, count)` | Lists the pair whose cost is nearest to the worth, with up to `count` pairs on each side, lowest strike first. A tie goes to the lower strike. It's empty if the chain lacks the expiry |
+| `book.unvalued_chains(prices)` | Lists the `root` and the `reason` of each chain that has no worth, by root |
+
+If a root has no worth, the first three fail with a `WorthError`, which you can match or print. It's the first that applies of `:unlisted`, `:unreadable_deliverable`, `:missing_price(name)` and `:worth_too_large`, for one that doesn't fit in 63 bits. An intrinsic value that doesn't itself fit fails with `ValueTooLarge`.
+
+A price and a count are zero or more, so check a number from outside with `Money.of(n)` or `PairCount.of(n)`, which return none for a negative one.
+
+**A contract whose strike isn't paid on 100 is valued as if it were.** The table can't say otherwise, so such a contract's intrinsic value and its ladder are wrong, with no warning.
+
 ## The formats
 A symbol is `ROOT:EXPIRY:SIDE:STRIKE`, as in `ACME1:2027-01-15:C:42.500`. The root is a capital letter followed by capital letters and digits, and the side is C or P. The strike is in dollars, with exactly three places and no leading zero, as in `0.125`.
 
 The table's CSV has a header that names the columns `root`, `underlying` and `deliverable`, and then a row on each line. A cell in quotes may have commas and doubled quotes, but no cell may span lines, since two `"` typed as ditto marks would hide a row that way. If any cell holds a CR or an LF, even in the header or in a column that isn't used, the whole table is refused, with the line where that cell begins. A row that you give to `AdjustmentTable.of` may have a deliverable of several lines.
+
+A deliverable is one or more parts joined by `+`, as in `40 BOLT + 310.00 USD`. A part is an amount, one or more spaces, and a name that's spelled as a root, and spaces around it are ignored. An amount is one to twelve digits. The name `USD` means dollars of cash, whose amount may go on with a point and one to three places, and any other name means shares. Anything else is unreadable, and so is a `USD` part in a row whose underlying is named USD. An unreadable deliverable never gets a table refused, but its root has no worth.
 
 The feed is sent the line `SUBSCRIBE`, and answers with a symbol on each line and then the line `END`. `NetworkFeed` gives up after 30 seconds of silence, or another `idle_timeout` that you give it. Connecting gets the same time, except that Stet allows a TLS handshake at most 25 seconds. To limit the whole call, wrap it in `tasks.limit_waits`.
 
@@ -89,7 +131,7 @@ It reads and prints 1.5 million contracts in about 2 seconds, with a peak of 500
 ## What's proved
 proved.stet states the main rules. `stet prove` refuses a claim that's only tested, there or in the package.
 
-- No call panics, whatever the feed sends or the table holds, and no loop runs forever, unless it's waiting for the feed. This doesn't cover running out of memory.
+- No call panics, whatever the feed sends or the table holds, at any price, strike or count, and no loop runs forever, unless it's waiting for the feed. This doesn't cover running out of memory.
 - Formatting a parsed symbol gives back the original text, and every symbol's text parses back to that symbol. Its strike is exactly the tenths of a cent that the text spells, and its root is a capital followed by capitals and digits.
 - A root in the table resolves to the underlying that its row names. No root resolves to a sibling, meaning a root that ends in a digit, or whose row names another company. An underlying always resolves to itself. `AdjustmentTable.of` refuses rows only if they disagree, or name a sibling as an underlying.
 - A chain is adjusted just when its own root has a row, and it has that row's deliverable, never its underlying's.
@@ -98,6 +140,11 @@ proved.stet states the main rules. `stet prove` refuses a claim that's only test
 - A paired call and put both have their chain's root, and so the same deliverable.
 - `chains_under` lists each chain of an underlying once, and no others, and `unlisted_chains` does so for the rest. `underlyings`, `expiries` and `pairs` are in order, with nothing repeated or left out. Every chain, underlying, expiry and pair that's listed has a contract.
 - `rejects` has exactly the texts that didn't parse, in order. Each reason says that a part is missing, or else names the first part that's wrong.
+- A deliverable is readable just when it has the format above, and then each of its parts is read as exactly the cash or the shares that it spells.
+- A worth is the exact total of all the parts of the root's own deliverable, each name at its own price. A root lacks one only for the four reasons above, and gets the first that applies, with the first name that lacks a price. A chain has its root's worth.
+- An intrinsic value is exactly as defined above. It fails only with its root's reason, or because the value itself doesn't fit. A call and a put at one strike never both have a value above zero.
+- A ladder is an unbroken run of its own chain's pairs at that expiry. No pair there is nearer the money than the one that it's built around, or as near with a lower strike. Each side has `count` pairs, or all that there are. It fails just when its root has no worth, with that reason.
+- `unvalued_chains` lists each chain that has no worth, once, by root, with its reason, and no others.
 - `NetworkFeed` returns a listing only once it has read a line that's exactly `END`. The listing has each line that it read before that, in order, and at most `max_lines` of them. A line is unchanged, except for bytes that aren't UTF-8. This proof starts from single lines, and cutting the feed's bytes into those is only tested.
 
 ## What's only tested
@@ -105,5 +152,6 @@ proved.stet states the main rules. `stet prove` refuses a claim that's only test
 - That a good listing is accepted, which `FeedError` a bad one gets, the idle timeout, `max_bytes`, and that the connection is closed.
 - That each line of an accepted table's text is blank or is a row, on generated tables with stray quotes.
 - That a good CSV table is accepted, in generated layouts, and which error and message a bad table gets.
+- The words of each reason for having no worth or value, and valuing a chain of 5 million strikes and a deliverable of 2 million parts.
 - The demo, over a real socket in plain text, on a whole market and on feeds that flood it. TLS is tested on a simulated network, with no real certificates.
-- That `stet add` reports no panic and no unproved guard, and that a program that builds a book can say `must not panic`.
+- That `stet add` reports no panic and no unproved guard, and that a program that builds and values a book can say `must not panic`.
