@@ -90,7 +90,6 @@ fn total_of(parts: [Part], prices: Prices) -> Money fails WorthError {
   // This is none once it's too large. The loop goes on, since a missing price outranks that.
   var total: Money? = 0
   for at, part in parts {
-    invariant first_unpriced(parts[..at], prices) is none
     invariant if total is some(so_far) {
       so_far == exact_total(parts[..at], prices)
     } else {
