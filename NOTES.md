@@ -1,7 +1,7 @@
 # Notes
 
 ## Open questions
-None.
+- The ticket says that any root may be given a row, but some rows would break rule 3, so they're refused. The one that the desk may meet is a merger: `ACME,BOLT,40 BOLT` is refused while ACME1's row names ACME. Taking ACME1 along would break rule 15. So the desk gives ACME1 its new row first, and then ACME. Does it need to give several rows in one call?
 
 ## Rules that must always hold
 1. Formatting a parsed symbol gives back the text that the feed sent.
@@ -17,6 +17,8 @@ None.
 11. A worth is exact, and comes from the whole of the root's own deliverable, or else there is none. Nothing is rounded, left out or guessed.
 12. A ladder is an unbroken run of its own chain's pairs at that expiry, and no pair there is nearer the money than the one that it's built around.
 13. No price, deliverable, strike or count stops a user's program.
+14. Giving a row never adds or loses a contract.
+15. Giving a row changes no other root's underlying or deliverable.
 
 ## Other rules
 - A symbol is written as `ACME1:2027-01-15:C:42.500`: the root, the expiry, C or P, and the strike in dollars with three places.
@@ -34,7 +36,9 @@ None.
 - Two adjusted roots have separate chains, even if their rows give the same deliverable.
 - A table may repeat a row exactly. Its CSV may have other columns, and lines that are empty or only commas, even above the header. Every other line needs as many cells as the header, the three columns can't be repeated, and a deliverable can't be blank.
 - The refusal of a cell that spans lines is a `csv.RecordError`, which gives the column by its number, from 1. A row that isn't valid CSV, as when a quote is never closed or a CR is outside quotes, is refused for that instead.
-- A book keeps the table that it was made with. When the table changes, make a new book.
+- A book has its own copy of the table, which changes only when that book is given a row. A row can be replaced, but to take one away, make a new book.
+- A book refuses a row just when a table with that row, in place of the root's old one, would be refused. Rows that have no contracts count too. A refusal changes nothing.
+- The refusal is `:underlying_is_adjusted`. It names the given row if that row's own underlying is wrong, and otherwise one of the rows that still name the root as their underlying.
 - A strike may be zero, and an expiry may be any real date, even a past one.
 - Symbols aren't trimmed or put in capitals, and a blank line from the feed is rejected like any bad symbol.
 - The feed's lines end in LF or CR LF. Bytes that aren't UTF-8 show as U+FFFD in that line's reject.
