@@ -111,6 +111,36 @@ pub fn AdjustmentTable.from_csv(text: Str) -> AdjustmentTable
   AdjustmentTable.of(read_rows(text))
 }
 
+// Puts a row in place of any that its root had. It fails, and changes nothing, if `of` would refuse
+// the table that this makes.
+internal fn AdjustmentTable.set_row(edit self, take row: Adjustment) fails TableError {
+  if row.underlying == row.root {
+    // The root's old row may name another company, but this one replaces it.
+    if ends_in_digit(row.root) { fail :underlying_is_adjusted(row.root, row.underlying) }
+  } else {
+    if not can_be_underlying(@by_root, row.underlying) {
+      fail :underlying_is_adjusted(row.root, row.underlying)
+    }
+
+    // Moving the root would leave such a row under a sibling.
+    if @other_root_under(row.root) is some(other) { fail :underlying_is_adjusted(other, row.root) }
+  }
+
+  @by_root[row.root] = row
+}
+
+// Finds another root whose row names this one as its underlying.
+fn AdjustmentTable.other_root_under(self, underlying: Root) -> Root? {
+  // Most roots that get a row can't be an underlying, so they're spared the search.
+  if not can_be_underlying(@by_root, underlying) { return none }
+
+  for root, row in @by_root {
+    if row.underlying == underlying and root != underlying { return root }
+  }
+
+  none
+}
+
 pub fn AdjustmentTable.terms(self, root: Root) -> Terms {
   claim match result {
     :standard => not '0' <= root[root.size - 1] <= '9'

@@ -50,6 +50,43 @@ test "a root may be adjusted in place, and be the underlying of other rows" {
   expect adjustments.underlying(each("ACME", "ACME1")) == "ACME"
 }
 
+test "a row that's set takes the place of its root's old row, and of no other" {
+  row = each(
+    Adjustment { ..split, deliverable: "120 ACME" },
+    Adjustment { ..split, underlying: "BOLT" },
+    Adjustment { ..split, root: "ACME3" },
+    Adjustment { ..renamed, underlying: "OLDCO" },
+    Adjustment { ..renamed, root: "ZED" },
+    in_place,
+  )
+
+  var adjustments = AdjustmentTable.of([split, merger, renamed])
+  adjustments.set_row(row)
+  others = [split, merger, renamed].filter(other => other.root != row.root)
+  expect adjustments == AdjustmentTable.of(others + [row])
+}
+
+test "a row that's set can't name a sibling, or any other adjusted root, as its underlying" {
+  root: Root = each("ACME1", "ACME9", "BOLT")
+  underlying: Root = each("ACME1", "ACME7", "ACME9", "OLDCO")
+  var adjustments = AdjustmentTable.of([split, renamed])
+  expect (adjustments.set_row(Adjustment { root, underlying, deliverable: "100 ACME" }) fails e)
+    and e == :underlying_is_adjusted(root, underlying)
+  expect adjustments == AdjustmentTable.of([split, renamed])
+}
+
+test "a root can't be moved until no other row names it as an underlying" {
+  rows: List<Adjustment> = each([split], [in_place, split])
+  moved = Adjustment { root: "ACME", underlying: "BOLT", deliverable: "40 BOLT" }
+  var adjustments = AdjustmentTable.of(rows)
+  expect adjustments.set_row(moved) fails :underlying_is_adjusted("ACME1", "ACME")
+  expect adjustments == AdjustmentTable.of(rows)
+
+  adjustments.set_row(Adjustment { ..split, underlying: "BOLT" })
+  adjustments.set_row(moved)
+  expect adjustments.underlying(each("ACME", "ACME1")) == "BOLT"
+}
+
 test "a table is read from CSV" {
   adjustments = AdjustmentTable.from_csv("""
     root,note,deliverable,underlying
