@@ -1,6 +1,6 @@
 // All of the desk's chains, grouped by underlying.
 
-import ./adjustments { AdjustmentTable }
+import ./adjustments { Adjustment, AdjustmentTable, TableError }
 import ./chains { Chain }
 import ./symbols { Root, Symbol, SymbolError, spelling }
 import ./values { Prices, WorthError }
@@ -11,7 +11,7 @@ pub data Reject { text: Text, reason: SymbolError }
 // A chain that has no worth.
 pub data UnvaluedChain { root: Root, reason: WorthError }
 
-// A book keeps one table for life, so a root can't change its deliverable between a call and a put.
+// A root's row and its whole chain change together, so a call and its put have one deliverable.
 pub type Book {
   pub readonly adjustments: AdjustmentTable,
   pub readonly rejects: List<Reject>,           // in the order that they came
@@ -80,6 +80,24 @@ fn Book.file(edit self, take symbol: Symbol) {
   }
 
   group[symbol.root].add(symbol)
+}
+
+// Puts a row in the book's table, in place of any that its root had, and moves the root's chain
+// under the row's underlying. It fails, and changes nothing, if that would put a root under a
+// sibling.
+pub fn Book.set_row(edit self, row: Adjustment) fails TableError {
+  if @adjustments.terms(row.root) == :adjusted(row) { return }
+
+  old_underlying = @adjustments.underlying(row.root)
+  @adjustments.set_row(row)
+
+  edit old_group = @by_underlying.get(old_underlying) else return
+  var chain = old_group.swap_remove(row.root) else return
+  if old_group.is_empty() { @by_underlying.swap_remove(old_underlying) }
+
+  chain.set_terms(:adjusted(row))
+  edit group = @by_underlying.get_or_insert(row.underlying, Map())
+  group[row.root] = chain
 }
 
 pub fn Book.has(self, symbol: Symbol) -> Bool {

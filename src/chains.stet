@@ -55,6 +55,8 @@ internal fn Chain.add(edit self, take symbol: Symbol) {
   }
 }
 
+internal fn Chain.set_terms(edit self, take terms: Terms) { @terms = terms }
+
 pub fn Chain.has(self, symbol: Symbol) -> Bool {
   pair = @pair(symbol.expiry, symbol.strike) else return false
   pair.call == symbol or pair.put == symbol
