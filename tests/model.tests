@@ -133,3 +133,50 @@ test "a book agrees with a plain list" (drawn_rows: List<Row>, lines: List<Line>
   expect book.rejects.map(reject => reject.text) == damaged
   expect book.rejects.all(reject => reject.reason == :bad_strike)
 }
+
+// A step may give any root any underlying, so that many rows have to be refused.
+type Step = add(Contract) | give(name: Name, underlying: Name, shares: u8)
+
+fn resolves_to_no_sibling(rows: [Adjustment]) -> Bool {
+  Name.all.all(name => {
+    is_underlying = rows.any(row => row.underlying == name.root)
+    not is_underlying or model_terms(rows, name).0 == name.root and not name.ends_in_digit
+  })
+}
+
+test "a book that's given rows agrees with a plain list" (
+  drawn_rows: List<Row>,
+  first_contracts: List<Contract>,
+  steps: List<Step>,
+) {
+  var rows = valid_rows(drawn_rows), contracts = first_contracts
+  var book = Book.of(AdjustmentTable.of(rows), contracts.map(text_of) + ["junk"])
+  for step in steps {
+    match step {
+      :add(contract) => {
+        book.add(text_of(contract))
+        contracts.push(contract)
+      }
+      :give(name, underlying, shares) => {
+        row = Adjustment {
+          root: Root(name.root),
+          underlying: Root(underlying.root),
+          deliverable: "{shares} shares",
+        }
+
+        wanted = rows.filter(other => other.root != row.root) + [row]
+        if resolves_to_no_sibling(wanted) {
+          book.set_row(row)
+          rows = wanted
+        } else {
+          expect book.set_row(row) fails :underlying_is_adjusted(_, _)
+          expect AdjustmentTable.of(wanted) fails :underlying_is_adjusted(_, _)
+        }
+      }
+    }
+
+    expect book_lines(book) == model_lines(rows, contracts)
+    expect book.adjustments == AdjustmentTable.of(rows)
+    expect book.rejects.map(reject => reject.text) == ["junk"]
+  }
+}
