@@ -1,9 +1,11 @@
-// Values the longest listing that the feed allows by default, and a very long deliverable.
+// Values the longest listing that the feed allows by default, and a very long deliverable, and
+// gives rows to a whole market's book.
 
 import option_chain { Adjustment, AdjustmentTable, Book, Prices, Root, Symbol, strike_text }
 import time { Date }
 
 const max_lines = 5_000_000
+const whole_market = 1_500_000
 const january = Date { year: 2027, month: 1, day: 15 }
 
 fn ensure(holds: Bool) {
@@ -50,8 +52,39 @@ fn check_many_parts() {
   panic("BOLT has no price")
 }
 
+// Moving a chain away and back 100 times has to take less time than making the book did.
+fn check_giving_rows(companies: Size) {
+  rows = List.filled_by(companies, at => row_of("R{at}X1", "R{at}X"))
+  adjustments = AdjustmentTable.of(rows)
+  texts = List.filled_by(whole_market, at => "R{at % companies}X:{january}:C:{strike_text(at)}")
+
+  started = Clock.monotonic()
+  var book = Book.of(adjustments, texts)
+  made = Clock.monotonic()
+
+  // Moving a company is the slowest case, since it searches the table for rows that still name it.
+  book.set_row(row_of("R0X1", "BOLT"))
+  for _ in 0..100 {
+    book.set_row(row_of("R0X", "BOLT"))
+    book.set_row(row_of("R0X", "ZED"))
+    book.set_row(row_of("R0X", "R0X"))
+  }
+
+  ensure(Clock.monotonic() - made < made - started)
+  ensure(book.underlyings().size == companies)
+  ensure(
+    book.chains_under("R0X").map(chain => chain.pairs(january).size) == [whole_market / companies]
+  )
+}
+
+fn row_of(root: Str, underlying: Str) -> Adjustment {
+  Adjustment { root: Root(root), underlying: Root(underlying), deliverable: "150 {underlying}" }
+}
+
 fn main() {
   check_many_strikes()
   check_many_chains()
   check_many_parts()
+  check_giving_rows(5000)
+  check_giving_rows(1)  // One chain has every contract.
 }

@@ -7,7 +7,9 @@ from pathlib import Path
 PROGRAM = """\
 must not panic
 
-import desk/option_chain { AdjustmentTable, Book, Prices, strike_text }
+import desk/option_chain {
+  Adjustment, AdjustmentTable, Book, Deliverable, Prices, Root, strike_text,
+}
 
 fn print_ladders(book: Book, prices: Prices) {
   for chain in book.chains_under("ACME") {
@@ -24,9 +26,20 @@ fn print_ladders(book: Book, prices: Prices) {
   for chain in book.unvalued_chains(prices) { Console.print("{chain.root}: {chain.reason}") }
 }
 
+fn give_row(edit book: Book, root: Str, underlying: Str, deliverable: Str) {
+  row = Adjustment {
+    root: Root.of(root) else return,
+    underlying: Root.of(underlying) else return,
+    deliverable: Deliverable.of(deliverable) else return,
+  }
+
+  book.set_row(row) catch reason { Console.print("{reason}") }
+}
+
 fn main() {
   adjustments = AdjustmentTable.from_csv("root,underlying,deliverable\\nACME1,ACME,150 ACME\\n")
-  book = Book.of(adjustments, ["ACME1:2027-01-15:C:42.500", "junk"])
+  var book = Book.of(adjustments, ["ACME1:2027-01-15:C:42.500", "junk"])
+  give_row(edit book, "ACME1", "ACME", "120 ACME")
   Console.print("{book.underlyings()} {book.rejects.size}")
   print_ladders(book, Map.of_pairs([("ACME", 30_000)]))
 }
