@@ -114,6 +114,14 @@ pub fn AdjustmentTable.from_csv(text: Str) -> AdjustmentTable
 // Puts a row in place of any that its root had. It fails, and changes nothing, if `of` would refuse
 // the table that this makes.
 internal fn AdjustmentTable.set_row(edit self, take row: Adjustment) fails TableError {
+  claim succeeds == (old self).has_room_for(row)
+  claim if fails { identical(self, old self) }
+  claim if succeeds {
+    every root: Root {
+      @terms(root) == if root == row.root { :adjusted(row) } else { (old self).terms(root) }
+    }
+  }
+
   if row.underlying == row.root {
     // The root's old row may name another company, but this one replaces it.
     if ends_in_digit(row.root) { fail :underlying_is_adjusted(row.root, row.underlying) }
@@ -127,6 +135,16 @@ internal fn AdjustmentTable.set_row(edit self, take row: Adjustment) fails Table
   }
 
   @by_root[row.root] = row
+}
+
+// Whether the row could stand beside the rows of all the other roots, by the rule that `of` has.
+pub spec fn AdjustmentTable.has_room_for(self, row: Adjustment) -> Bool {
+  not ends_in_digit(row.underlying) and every root: Root {
+    if root != row.root and @terms(root) is :adjusted(other) {
+      (if other.root == row.underlying { other.underlying == other.root })
+        and (if row.root == other.underlying { row.underlying == row.root })
+    }
+  }
 }
 
 // Finds another root whose row names this one as its underlying.

@@ -86,6 +86,19 @@ fn Book.file(edit self, take symbol: Symbol) {
 // under the row's underlying. It fails, and changes nothing, if that would put a root under a
 // sibling.
 pub fn Book.set_row(edit self, row: Adjustment) fails TableError {
+  claim succeeds == (old @adjustments).has_room_for(row)
+  claim if fails or (old @adjustments).terms(row.root) == :adjusted(row) {
+    identical(self, old self)
+  }
+
+  claim if succeeds { @adjustments.terms(row.root) == :adjusted(row) }
+  claim every root: Root {
+    root == row.root or @adjustments.terms(root) == (old @adjustments).terms(root)
+  }
+
+  claim every symbol: Symbol { @has(symbol) == (old self).has(symbol) }
+  claim @rejects == old @rejects
+
   if @adjustments.terms(row.root) == :adjusted(row) { return }
 
   old_underlying = @adjustments.underlying(row.root)
