@@ -262,3 +262,35 @@ pub proof fn a_ladder_never_misses_the_money(
     }
   }
 }
+
+// A trader finds the root's chain under the row's underlying alone, with the row's deliverable.
+pub fn a_chain_follows_its_new_row(edit book: Book, row: Adjustment) {
+  claim (book.chain(row.root) is none) == ((old book).chain(row.root) is none)
+  claim if succeeds and book.chain(row.root) is some(chain) {
+    chain.terms == :adjusted(row)
+      and book.underlyings().has(row.underlying)
+      and not book.unlisted_chains().any(listed => listed.root == row.root)
+  }
+
+  claim if succeeds and book.chain(row.root) is not none {
+    every underlying: Root {
+      book.chains_under(underlying).any(listed => listed.root == row.root)
+        == (underlying == row.underlying)
+    }
+  }
+
+  book.set_row(row)
+}
+
+// Whether or not a row is taken, no other root is moved or revalued, or left under a sibling.
+pub fn a_row_harms_no_other_root(edit book: Book, row: Adjustment, root: Root) {
+  require root != row.root
+
+  claim identical(book.chain(root), (old book).chain(root))
+  claim book.adjustments.underlying(root) == (old book).adjustments.underlying(root)
+  claim if book.adjustments.underlying(root) is some(underlying) {
+    book.adjustments.underlying(underlying) == underlying
+  }
+
+  book.set_row(row)
+}
