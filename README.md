@@ -37,6 +37,7 @@ fn main() {
 | `adjustments.underlying(root)`, `.terms(root)` | Look a root up. Its terms are `:standard`, `:adjusted(row)` or `:unlisted` |
 | `symbols_in(QuoteFeed.subscribe(feed))` | Returns the feed's whole listing, or fails with a `FeedError` |
 | `Book.of(adjustments, texts)`, `book.add(text)` | File symbols in their chains. Those that don't parse go in `book.rejects` |
+| `book.set_row(row)` | Give one root a new row, without making the book again |
 | `book.underlyings()`, `.chains_under(underlying)`, `.unlisted_chains()` | List what the book has, by name |
 | `book.chain(root)`, `.has(symbol)` | Look up one chain, or one contract |
 | `chain.expiries()`, `.pairs(expiry)`, `.pair(expiry, strike)` | Read a chain, earliest expiry and lowest strike first |
@@ -46,6 +47,29 @@ A root that doesn't end in a digit can be adjusted *in place*, by a row that nam
 A root that ends in a digit but isn't in the table is *unlisted*. It gets a chain, but under no underlying, so check `unlisted_chains()` as well as `rejects`.
 
 A reject's text and a deliverable are kept as they came, so pass them through `printf.replace_control_chars` before you print them, as the demo does. `Log.line` escapes them itself.
+
+## Giving a book one row
+When a root comes up unlisted, or its row has a slip in it, a running program can give the book the right row.
+
+```stet
+import desk/option_chain { Adjustment, Book }
+
+fn list_acme3(edit book: Book) {
+  row = Adjustment { root: "ACME3", underlying: "ACME", deliverable: "200 ACME" }
+  book.set_row(row) catch reason {
+    Log.line("the row for {row.root} was refused: {reason}")
+    return
+  }
+
+  for chain in book.chains_under("ACME") { Console.print(chain.root) }  // ACME, ACME1, ACME3
+}
+```
+
+The row takes the place of any that the root had, in this book's table alone. The root's chain keeps its contracts and moves under the row's underlying, and its values and ladders follow the new deliverable. A root that has no contracts gets no chain until one is added. Look a chain up again afterward, since a copy that you made earlier keeps the old row. In a book of 1.5 million contracts and 5,000 rows, which takes about a second to make, a row takes a few microseconds.
+
+A row that would put a root under a sibling fails with the `TableError` `:underlying_is_adjusted`, and changes nothing. That's a row whose underlying ends in a digit or has been moved to another company, or one that moves a root while other rows still name it as their underlying. So if ACME merges into BOLT, give `ACME1,BOLT,60 BOLT` first, and then `ACME,BOLT,40 BOLT`.
+
+Check words from outside with `Root.of(text)` and `Deliverable.of(text)`, which return none for a misspelled root or a blank deliverable.
 
 ## Values and ladders
 For an adjusted root the share price misleads. With ACME at 30.000, a root that delivers `150 ACME` is at the money at 45.000, so a ladder is built around the root's *worth*, which is what one contract delivers: its cash, plus its shares at their prices. Prices and answers are `Money`, in whole tenths of a cent.
@@ -140,6 +164,8 @@ proved.stet states the main rules. `stet prove` refuses a claim that's only test
 - A paired call and put both have their chain's root, and so the same deliverable.
 - `chains_under` lists each chain of an underlying once, and no others, and `unlisted_chains` does so for the rest. `underlyings`, `expiries` and `pairs` are in order, with nothing repeated or left out. Every chain, underlying, expiry and pair that's listed has a contract.
 - `rejects` has exactly the texts that didn't parse, in order. Each reason says that a part is missing, or else names the first part that's wrong.
+- `set_row` refuses a row just when it would put a root under a sibling, as above. A refused row changes nothing, and nor does one that the root already has. Otherwise the table has the row, and the root's chain, if it has one, has that deliverable and is listed under that underlying and nowhere else.
+- Giving a row never adds or loses a contract, a chain or a reject, and changes no other root's underlying, deliverable or chain. The rules below about values hold for the table as it then is.
 - A deliverable is readable just when it has the format above, and then each of its parts is read as exactly the cash or the shares that it spells.
 - A worth is the exact total of all the parts of the root's own deliverable, each name at its own price. A root lacks one only for the four reasons above, and gets the first that applies, with the first name that lacks a price. A chain has its root's worth.
 - An intrinsic value is exactly as defined above. It fails only with its root's reason, or because the value itself doesn't fit. A call and a put at one strike never both have a value above zero.
@@ -153,5 +179,6 @@ proved.stet states the main rules. `stet prove` refuses a claim that's only test
 - That each line of an accepted table's text is blank or is a row, on generated tables with stray quotes.
 - That a good CSV table is accepted, in generated layouts, and which error and message a bad table gets.
 - The words of each reason for having no worth or value, and valuing a chain of 5 million strikes and a deliverable of 2 million parts.
+- Which error `set_row` gives for a refused row, and that a row takes far less time than making a whole market's book.
 - The demo, over a real socket in plain text, on a whole market and on feeds that flood it. TLS is tested on a simulated network, with no real certificates.
-- That `stet add` reports no panic and no unproved guard, and that a program that builds and values a book can say `must not panic`.
+- That `stet add` reports no panic and no unproved guard, and that a program that builds a book, gives it a row and values it can say `must not panic`.
