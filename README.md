@@ -153,25 +153,44 @@ tmp/chains --feed 127.0.0.1:7411 --table demo/adjustments.csv
 It reads and prints 1.5 million contracts in about 2 seconds, with a peak of 500 MB.
 
 ## What's proved
-proved.stet states the main rules. `stet prove` refuses a claim that's only tested, there or in the package.
+proved.stet states the main rules. `stet prove` refuses a claim that's only tested, there or in the package. The proofs take the table as it's given, so they don't remove [its limits](#the-tables-limits).
 
-- No call panics, whatever the feed sends or the table holds, at any price, strike or count, and no loop runs forever, unless it's waiting for the feed. This doesn't cover running out of memory.
-- Formatting a parsed symbol gives back the original text, and every symbol's text parses back to that symbol. Its strike is exactly the tenths of a cent that the text spells, and its root is a capital followed by capitals and digits.
-- A root in the table resolves to the underlying that its row names. No root resolves to a sibling, meaning a root that ends in a digit, or whose row names another company. An underlying always resolves to itself. `AdjustmentTable.of` refuses rows only if they disagree, or name a sibling as an underlying.
-- A chain is adjusted just when its own root has a row, and it has that row's deliverable, never its underlying's.
-- If a CSV table is accepted, it has the root, underlying and deliverable on each line that isn't blank, and no other rows. Each of those lines has as many cells as the header. No cell holds a CR or an LF, in any column or in the header. This proof starts from the lines of cells that Stet's csv library defines, and that those are the lines of the text is only tested.
+**Panics**
+- Nothing in the package panics, whatever the feed sends or the table holds, and no loop runs forever, unless it's waiting for the feed. This doesn't cover running out of memory.
+- Your own call can still panic, if you pass a misspelled root such as `acme`, a blank deliverable, or a negative price, strike or count. That goes for a lookup too, such as `chains_under(word)`. Check outside input first, with `Root.of` and the like. If your program says `must not panic`, `stet prove` shows the calls that need a check.
+
+**Symbols**
+- Formatting a parsed symbol gives back the original text, and every symbol's text parses back to that symbol.
+- A symbol's strike is exactly the tenths of a cent that its text spells, and its root is a capital followed by capitals and digits.
+
+**The table**
+- A root in the table resolves to the underlying that its row names, and an underlying always resolves to itself.
+- No root resolves to a *sibling*, meaning a root that ends in a digit, or whose row names another company.
+- `AdjustmentTable.of` refuses rows only if they disagree, or name a sibling as an underlying.
+- If a CSV table is accepted, its rows are exactly the lines below the header that aren't blank. Each has as many cells as the header, and no cell in any line holds a CR or an LF. The proof relies on Stet's csv library to split the text into lines and cells, and that step is only tested here.
+
+**Chains**
 - Every contract that parses is in its own root's chain, at its own expiry and strike, and nowhere else. A book has no contract that it wasn't given.
+- A chain is adjusted just when its own root has a row. It has that row's deliverable, never its underlying's.
 - A paired call and put both have their chain's root, and so the same deliverable.
-- `chains_under` lists each chain of an underlying once, and no others, and `unlisted_chains` does so for the rest. `underlyings`, `expiries` and `pairs` are in order, with nothing repeated or left out. Every chain, underlying, expiry and pair that's listed has a contract.
+- `chains_under`, `unlisted_chains`, `underlyings`, `expiries` and `pairs` each list just what they should, in order, with nothing repeated. Everything that they list has a contract.
 - `rejects` has exactly the texts that didn't parse, in order. Each reason says that a part is missing, or else names the first part that's wrong.
-- `set_row` refuses a row just when it would put a root under a sibling, as above. A refused row changes nothing, and nor does one that the root already has. Otherwise the table has the row, and the root's chain, if it has one, has that deliverable and is listed under that underlying and nowhere else.
-- Giving a row never adds or loses a contract, a chain or a reject, and changes no other root's underlying, deliverable or chain. The rules below about values hold for the table as it then is.
-- A deliverable is readable just when it has the format above, and then each of its parts is read as exactly the cash or the shares that it spells.
-- A worth is the exact total of all the parts of the root's own deliverable, each name at its own price. A root lacks one only for the four reasons above, and gets the first that applies, with the first name that lacks a price. A chain has its root's worth.
-- An intrinsic value is exactly as defined above. It fails only with its root's reason, or because the value itself doesn't fit. A call and a put at one strike never both have a value above zero.
-- A ladder is an unbroken run of its own chain's pairs at that expiry. No pair there is nearer the money than the one that it's built around, or as near with a lower strike. Each side has `count` pairs, or all that there are. It fails just when its root has no worth, with that reason.
-- `unvalued_chains` lists each chain that has no worth, once, by root, with its reason, and no others.
-- `NetworkFeed` returns a listing only once it has read a line that's exactly `END`. The listing has each line that it read before that, in order, and at most `max_lines` of them. A line is unchanged, except for bytes that aren't UTF-8. This proof starts from single lines, and cutting the feed's bytes into those is only tested.
+
+**Giving a row**
+- `set_row` refuses a row just when it would put a root under a sibling. A refused row changes nothing, and nor does one that the root already has.
+- Once a row is taken, the table has it. The root's chain, if it has one, has the row's deliverable, and is listed only under the row's underlying. Values and ladders follow the new row, except in a copy that you made earlier.
+- Giving a row never adds or loses a contract, a chain or a reject, and changes no other root's underlying, deliverable or chain.
+
+**Values and ladders**
+- A deliverable is readable just when it has the format above. Each part is read as exactly the cash or the shares that it spells.
+- A worth is the exact total of the root's own deliverable, with each name at its own price. A chain has its root's worth.
+- A root lacks a worth only for one of the four reasons above, and gets the first that applies. If prices are missing, it gives the first name that lacks one.
+- An intrinsic value is exactly as defined above. It fails only if its root has no worth, with that reason, or if the value itself doesn't fit. A call and a put at one strike never both have a value above zero.
+- A ladder is an unbroken run of its own chain's pairs at that expiry. It's built around the pair that's nearest the money, and a tie goes to the lower strike. Each side has `count` pairs, or all that there are. It fails just when its root has no worth, with that reason.
+- `unvalued_chains` lists just the chains that have no worth, once each, in order of root, with their reasons.
+
+**The feed**
+- `NetworkFeed` returns a listing only once it has read a line that's exactly `END`. The listing has each line that it read before that, in order, and never has more than `max_lines`. A line is unchanged, except for bytes that aren't UTF-8. Cutting the feed's bytes into lines is only tested.
 
 ## What's only tested
 - Cutting the feed's bytes into lines: that none is lost, and that an unfinished one is never used. Generated listings are sent in pieces of many sizes. A listing that's cut off at any byte, or meets a simulated network fault, is whole or refused.
