@@ -1,6 +1,9 @@
-// The table and the prices that the tests of values share.
+// The table, the book and the prices that the tests share.
 
-import option_chain { AdjustmentTable, Money, Prices, Root }
+import grants
+import option_chain {
+  Adjustment, AdjustmentTable, Book, Chain, Deliverable, Money, Prices, QuoteFeed, Root, symbols_in,
+}
 
 pub const usual_prices: Prices = Map.of_pairs([("ACME", 30_000), ("BOLT", 7125)])
 pub const no_prices: Prices = Map()
@@ -21,4 +24,22 @@ pub fn table_with(rows: Str = "") -> AdjustmentTable {
     OLDCO,BOLT,25 BOLT
     {rows}
     """)
+}
+
+pub fn book_with(adjustments: AdjustmentTable) -> Book {
+  Book.of(adjustments, symbols_in(QuoteFeed.subscribe(grants.fake_peer())))
+}
+
+pub fn usual_book() -> Book { book_with(table_with()) }
+
+pub fn row_of(root: Root, underlying: Root, deliverable: Deliverable) -> Adjustment {
+  Adjustment { root, underlying, deliverable }
+}
+
+pub fn chain_of(book: Book, root: Root) -> Chain {
+  book.chain(root) else panic("the root has contracts")
+}
+
+pub fn roots_under(book: Book, underlying: Root) -> List<Root> {
+  book.chains_under(underlying).map(chain => chain.root)
 }

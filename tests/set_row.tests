@@ -1,34 +1,12 @@
 // Giving a book one row.
 
-import grants
-import option_chain {
-  Adjustment, AdjustmentTable, Book, Chain, Deliverable, Pair, QuoteFeed, Root, Symbol,
-  UnvaluedChain, symbols_in,
-}
+import option_chain { Book, Chain, Pair, QuoteFeed, Root, Symbol, UnvaluedChain }
 import time { Date }
-import ./desk { table_with, usual_prices }
+import ./desk { book_with, chain_of, roots_under, row_of, table_with, usual_book, usual_prices }
 
 with option_chain
 
 const january = Date { year: 2027, month: 1, day: 15 }
-
-fn book_with(adjustments: AdjustmentTable) -> Book {
-  Book.of(adjustments, symbols_in(QuoteFeed.subscribe(grants.fake_peer())))
-}
-
-fn usual_book() -> Book { book_with(table_with()) }
-
-fn row_of(root: Root, underlying: Root, deliverable: Deliverable) -> Adjustment {
-  Adjustment { root, underlying, deliverable }
-}
-
-fn chain_of(book: Book, root: Root) -> Chain {
-  book.chain(root) else panic("the root has contracts")
-}
-
-fn roots_under(book: Book, underlying: Root) -> List<Root> {
-  book.chains_under(underlying).map(chain => chain.root)
-}
 
 fn contracts_in(chain: Chain) -> List<Symbol> {
   pairs = chain.expiries().flat_map(expiry => chain.pairs(expiry))
