@@ -172,6 +172,10 @@ pub fn Book.unlisted_chains(self) -> List<read Chain> {
   @chains_in_group(none)
 }
 
+// Lists the rows that deliver shares, but none of their underlying's, by root. Such a row may have
+// a slip in it. It's listed whether or not its root has contracts.
+pub fn Book.doubtful_rows(self) -> List<Adjustment> { [] }
+
 // Lists the chains that have no worth at these prices, by root, whatever their underlyings.
 pub fn Book.unvalued_chains(self, prices: Prices) -> List<UnvaluedChain> {
   claim every at in 1..result.size { result[at - 1].root < result[at].root }

@@ -1,0 +1,37 @@
+// The rows whose underlying may be a slip.
+
+import option_chain { AdjustmentTable, Book }
+import ./desk { chain_of, roots_under, row_of, usual_book, usual_prices }
+
+with option_chain
+
+test "a row with a slip in its underlying is listed until it's mended" {
+  var book = usual_book()
+  expect book.doubtful_rows().is_empty()
+
+  slip = row_of("ACME1", "ACEM", "150 ACME")
+  book.set_row(slip)
+  expect book.doubtful_rows() == [slip]
+  expect roots_under(book, "ACEM") == ["ACME1"]
+  expect chain_of(book, "ACME1").worth(usual_prices) == 4_500_000
+
+  book.set_row(row_of("ACME1", "ACME", "150 ACME"))
+  expect book.doubtful_rows().is_empty()
+}
+
+test "doubtful rows are listed once each, by root, though they have no contracts" {
+  adjustments = AdjustmentTable.from_csv("""
+    root,underlying,deliverable
+    ZED1,ZAD,5 ZED + 1.00 USD
+    K2,KTWO,100 K2
+    BOLT,OLDCO,25 BOLT
+    BOLT,OLDCO,25 BOLT
+    ACME,ACME,5400.00 USD
+    ACME1,ACME,20 YAK + 100 ACME
+    ACME2,ACME,0 ACME + 5 YAK
+    ACME3,ACEM,150 ACME and cash
+    YAK,YAK,10 ZED
+    """)
+
+  expect Book.new(adjustments).doubtful_rows().map(row => row.root) == ["BOLT", "K2", "YAK", "ZED1"]
+}
