@@ -294,3 +294,14 @@ pub fn a_row_harms_no_other_root(edit book: Book, row: Adjustment, root: Root) {
 
   book.set_row(row)
 }
+
+// A trader finds a chain under one of the companies whose shares it delivers, or else the desk is
+// shown its row.
+pub proof fn no_chain_is_misfiled_in_silence(book: Book, root: Root, parts: [Part]) {
+  require book.chain(root) is not none and delivers(root, book.adjustments.terms(root), parts)
+  require any part in parts { part is :shares(_, _) }
+
+  claim book.doubtful_rows().any(row => row.root == root) or any part in parts {
+    part is :shares(_, name) and book.chains_under(name).any(chain => chain.root == root)
+  }
+}

@@ -2,6 +2,7 @@
 
 import ./adjustments { Adjustment, AdjustmentTable, TableError }
 import ./chains { Chain }
+import ./deliverables { is_doubtful }
 import ./symbols { Root, Symbol, SymbolError, spelling }
 import ./values { Prices, WorthError }
 
@@ -174,7 +175,14 @@ pub fn Book.unlisted_chains(self) -> List<read Chain> {
 
 // Lists the rows that deliver shares, but none of their underlying's, by root. Such a row may have
 // a slip in it. It's listed whether or not its root has contracts.
-pub fn Book.doubtful_rows(self) -> List<Adjustment> { [] }
+pub fn Book.doubtful_rows(self) -> List<Adjustment> {
+  claim every at in 1..result.size { result[at - 1].root < result[at].root }
+  claim every row: Adjustment {
+    result.has(row) == (@adjustments.terms(row.root) == :adjusted(row) and is_doubtful(row))
+  }
+
+  []
+}
 
 // Lists the chains that have no worth at these prices, by root, whatever their underlyings.
 pub fn Book.unvalued_chains(self, prices: Prices) -> List<UnvaluedChain> {

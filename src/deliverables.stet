@@ -22,6 +22,13 @@ pub spec fn is_readable(row: Adjustment) -> Bool {
   }
 }
 
+// Whether the deliverable is readable and names shares, but never the underlying's.
+pub spec fn is_doubtful(row: Adjustment) -> Bool {
+  is_readable(row)
+    and (any text in part_texts(row) { name_in(text) != "USD" })
+    and every text in part_texts(row) { name_in(text) != row.underlying.bytes }
+}
+
 // Whether these are all of the parts that the row's deliverable spells, in order.
 pub spec fn spells_parts(row: Adjustment, parts: [Part]) -> Bool {
   parts.size == part_texts(row).size
