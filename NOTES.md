@@ -19,15 +19,16 @@
 13. No price, deliverable, strike or count stops a user's program.
 14. Giving a row never adds or loses a contract.
 15. Giving a row changes no other root's underlying or deliverable.
+16. A book lists every doubtful row of its table, and no other.
 
 ## Other rules
 - A symbol is written as `ACME1:2027-01-15:C:42.500`: the root, the expiry, C or P, and the strike in dollars with three places.
 - The package sends the feed `SUBSCRIBE`, and the feed answers with a symbol on each line and then `END`. That is one whole listing, and not a stream of prices.
 - By default, a listing is refused whole past 5 million lines or 200 MB, which is over three times a whole market.
 - A root that ends in a digit, but isn't in the table, gets a chain that's marked unlisted and has no underlying, since after a merger ACME2 may not belong to ACME at all.
-- A deliverable is the desk's own words, such as `150 ACME`. The package keeps them as they came, and reads them only to value a root, so an unreadable one never gets a table refused.
+- A deliverable is the desk's own words, such as `150 ACME`. The package keeps them as they came, and reads them only to value a root or to find doubtful rows, so an unreadable one never gets a table refused.
 - In a deliverable, only U+0020 is a space, so a tab or a line break makes it unreadable. An amount may have leading zeros, which count toward its twelve digits.
-- Every name of shares in a deliverable needs a price, even if its amount is 0.
+- Every name of shares in a deliverable needs a price, even if its amount is 0. Such a name also counts in deciding whether a row is doubtful.
 - A worth that's too large and an intrinsic value that's too large are different reasons. If the worth is too large, the root has no ladder and no intrinsic values, even those that would fit.
 - A negative number isn't a price or a count. Their types rule it out, as a strike's does.
 - A row may name its own root as its underlying, if that root doesn't end in a digit. A table is refused whole if an underlying ends in a digit, or has a row that names another company. So after a second merger, the desk has to update the older rows.

@@ -26,6 +26,7 @@ fn main() {
   }
 
   for chain in book.unlisted_chains() { Log.line("the table lacks {chain.root}") }
+  for row in book.doubtful_rows() { Log.line("{row.root} delivers no shares of {row.underlying}") }
   for reject in book.rejects { Log.line("rejected {reject.text}: {reject.reason}") }
 }
 ```
@@ -39,12 +40,15 @@ fn main() {
 | `Book.of(adjustments, texts)`, `book.add(text)` | File symbols in their chains. Those that don't parse go in `book.rejects` |
 | `book.set_row(row)` | Give one root a new row, without making the book again |
 | `book.underlyings()`, `.chains_under(underlying)`, `.unlisted_chains()` | List what the book has, by name |
+| `book.doubtful_rows()` | List the rows whose underlying may be a slip, by root |
 | `book.chain(root)`, `.has(symbol)` | Look up one chain, or one contract |
 | `chain.expiries()`, `.pairs(expiry)`, `.pair(expiry, strike)` | Read a chain, earliest expiry and lowest strike first |
 
 A root that doesn't end in a digit can be adjusted *in place*, by a row that names it as its own underlying, such as `ACME,ACME,5400.00 USD`. Its chain is then adjusted, under its own name, so read a chain's `terms` and not its name to tell whether it's standard. Other rows may name that root as their underlying, and each keeps its own chain and deliverable.
 
 A root that ends in a digit but isn't in the table is *unlisted*. It gets a chain, but under no underlying, so check `unlisted_chains()` as well as `rejects`.
+
+A row is *doubtful* if its deliverable is readable and names shares, but never its underlying's, as in `ACME1,ACEM,150 ACME`. Names are compared as they're written. Such a row is still accepted, filed and valued as it's written, so check `doubtful_rows()` too. The list needs no prices, includes rows that have no contracts, and follows the rows that the book is given. A right row, such as `K2,KTWO,100 K2`, may be listed, and a slip in a cash-only or unreadable row isn't.
 
 A reject's text and a deliverable are kept as they came, so pass them through `printf.replace_control_chars` before you print them, as the demo does. `Log.line` escapes them itself.
 
@@ -174,6 +178,7 @@ proved.stet states the main rules. `stet prove` refuses a claim that's only test
 - A chain is adjusted just when its own root has a row. It has that row's deliverable, never its underlying's.
 - A paired call and put both have their chain's root, and so the same deliverable.
 - `chains_under`, `unlisted_chains`, `underlyings`, `expiries` and `pairs` each list just what they should, in order, with nothing repeated. Everything that they list has a contract.
+- `doubtful_rows` lists every doubtful row of the book's table, once each, in order of root, and no other. So if a chain's deliverable is readable and names shares, the chain is under one of those names, or its row is listed.
 - `rejects` has exactly the texts that didn't parse, in order. Each reason says that a part is missing, or else names the first part that's wrong.
 
 **Giving a row**

@@ -1,7 +1,7 @@
 // The desk's table of adjusted roots, and what it means for any root.
 
 import csv
-import ./deliverables { Money }
+import ./deliverables { Money, is_doubtful, names_only_other_shares }
 import ./symbols { Root, Symbol }
 import ./table_csv { cells_in, is_one_line, read_rows, spells_row }
 import ./values { Prices, ValueTooLarge, WorthError, intrinsic_value_of, worth_of }
@@ -188,6 +188,15 @@ pub fn AdjustmentTable.underlying(self, root: Root) -> Root? {
     :adjusted(row) => row.underlying
     :unlisted => none
   }
+}
+
+internal fn AdjustmentTable.doubtful_rows(self) -> List<Adjustment> {
+  claim every at in 1..result.size { result[at - 1].root < result[at].root }
+  claim every row: Adjustment {
+    result.has(row) == (@terms(row.root) == :adjusted(row) and is_doubtful(row))
+  }
+
+  @by_root.values().filter(row => names_only_other_shares(row)).sorted_by(row => row.root)
 }
 
 // Returns what one of the root's contracts delivers: its cash, plus its shares at their prices.

@@ -181,7 +181,7 @@ pub fn Book.doubtful_rows(self) -> List<Adjustment> {
     result.has(row) == (@adjustments.terms(row.root) == :adjusted(row) and is_doubtful(row))
   }
 
-  []
+  @adjustments.doubtful_rows()
 }
 
 // Lists the chains that have no worth at these prices, by root, whatever their underlyings.

@@ -91,6 +91,14 @@ internal fn read_parts(row: Adjustment) -> List<Part>? {
   parts
 }
 
+internal fn names_only_other_shares(row: Adjustment) -> Bool {
+  claim result == is_doubtful(row)
+
+  parts = read_parts(row) else return false
+  parts.any(part => part is :shares(_, _))
+    and not parts.any(part => part is :shares(_, name) and name == row.underlying)
+}
+
 fn read_part(text: Str) -> Part? {
   claim (result is not none) == is_part(text)
   claim if result is some(part) { spells_part(text, part) }

@@ -35,3 +35,18 @@ test "doubtful rows are listed once each, by root, though they have no contracts
 
   expect Book.new(adjustments).doubtful_rows().map(row => row.root) == ["BOLT", "K2", "YAK", "ZED1"]
 }
+
+test "names are compared as they're written, and cash is nobody's shares" {
+  (row, is_listed) = each(
+    (row_of("ACME3", "BOLT", "25 OLDCO"), true),
+    (row_of("ACME3", "ACME", "150 ACME1"), true),
+    (row_of("ACME3", "ACME", "0 BOLT"), true),
+    (row_of("ACME3", "USD", "5 BOLT"), true),
+    (row_of("ACME3", "USD", "5 BOLT + 1.00 USD"), false),  // It's unreadable.
+    (row_of("ACME3", "ACEM", "5400.00 USD"), false),
+  )
+
+  var book = usual_book()
+  book.set_row(row)
+  expect book.doubtful_rows().map(listed => listed.root).has("ACME3") == is_listed
+}

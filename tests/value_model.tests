@@ -70,6 +70,16 @@ test "a worth agrees with its pieces" (pieces: Pieces, quotes: List<(Name, Money
   expect outcome == model_worth(pieces, is_under_usd, prices)
 }
 
+test "a row is doubtful just when its pieces say so" (pieces: Pieces) {
+  underlying: Root = each("ACME", "BOLT", "USD")
+  deliverable = pieces.map(piece => text_of(piece)).join("+")
+  names = pieces.filter(piece => piece.name is not :usd).map(piece => Root(piece.name.written))
+  is_readable = model_worth(pieces, underlying == "USD", Map()) != :refused(:unreadable_deliverable)
+  is_doubtful = is_readable and not names.is_empty() and not names.has(underlying)
+  expect Book.new(table_of(underlying, deliverable)).doubtful_rows().size
+    == if is_doubtful { 1 } else { 0 }
+}
+
 // With this table, ACME1's worth is just ACME's price.
 fn one_share() -> AdjustmentTable { table_of("ACME", "1 ACME") }
 
