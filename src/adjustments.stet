@@ -3,7 +3,7 @@
 import csv
 import ./deliverables { Money, is_doubtful, names_only_other_shares }
 import ./symbols { Root, Symbol }
-import ./table_csv { cells_in, is_one_line, read_rows, spells_row }
+import ./table_csv { cells_in, has_stray_comma, is_one_line, read_rows, spells_row }
 import ./values { Prices, ValueTooLarge, WorthError, intrinsic_value_of, worth_of }
 
 // What one contract delivers, in the desk's own words, such as "150 ACME".
@@ -89,6 +89,11 @@ pub fn AdjustmentTable.from_csv(text: Str) -> AdjustmentTable
   spec sheet = cells_in(text)
   claim if succeeds {
     every cells in sheet { is_one_line(cells) }
+  }
+
+  // No part of a deliverable is left behind in the next cell.
+  claim if succeeds {
+    every at in 1..sheet.size { not has_stray_comma(sheet[0], sheet[at]) }
   }
 
   // The table has the row on each line, and no others.

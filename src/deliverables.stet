@@ -22,6 +22,11 @@ pub spec fn is_readable(row: Adjustment) -> Bool {
   }
 }
 
+// Whether the text would be a readable deliverable, if a USD part were always cash.
+pub spec fn has_deliverable_form(text: [u8]) -> Bool {
+  every part in text.parts('+') { is_part(part) }
+}
+
 // Whether the deliverable is readable and names shares, but never the underlying's.
 pub spec fn is_doubtful(row: Adjustment) -> Bool {
   is_readable(row)

@@ -4,6 +4,7 @@
 import csv
 import error
 import ./adjustments { Adjustment, Deliverable }
+import ./deliverables { has_deliverable_form }
 import ./symbols { Root }
 
 const column_names: List<Text> = ["root", "underlying", "deliverable"]
@@ -33,6 +34,13 @@ pub spec fn spells_row(sheet: [List<List<u8>>], at: Int, row: Adjustment) -> Boo
 // Whether no cell holds a CR or an LF. One that did could have another row inside it.
 pub spec fn is_one_line(cells: [List<u8>]) -> Bool {
   every cell in cells { not cell.has('\r') and not cell.has('\n') }
+}
+
+// Whether the cell straight after the deliverable could be the rest of it.
+pub spec fn has_stray_comma(header: [List<u8>], cells: [List<u8>]) -> Bool {
+  any place in 1..min(header.size, cells.size) {
+    header[place - 1] == "deliverable" and has_deliverable_form(cells[place])
+  }
 }
 
 spec fn is_blank_line(cells: [List<u8>]) -> Bool {

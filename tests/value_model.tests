@@ -1,6 +1,7 @@
 // Builds deliverables from pieces whose meaning is known, and compares the package's answers with
 // plain arithmetic on those pieces.
 
+import csv
 import option_chain {
   Adjustment, AdjustmentTable, Book, Money, Prices, Root, Strike, Symbol, ValueTooLarge, WorthError,
 }
@@ -74,10 +75,36 @@ test "a row is doubtful just when its pieces say so" (pieces: Pieces) {
   underlying: Root = each("ACME", "BOLT", "USD")
   deliverable = pieces.map(piece => text_of(piece)).join("+")
   names = pieces.filter(piece => piece.name is not :usd).map(piece => Root(piece.name.written))
-  is_readable = model_worth(pieces, underlying == "USD", Map()) != :refused(:unreadable_deliverable)
-  is_doubtful = is_readable and not names.is_empty() and not names.has(underlying)
+  outcome = model_worth(pieces, underlying == "USD", Map())
+  is_doubtful = outcome != :refused(:unreadable_deliverable)
+    and not names.is_empty()
+    and not names.has(underlying)
   expect Book.new(table_of(underlying, deliverable)).doubtful_rows().size
     == if is_doubtful { 1 } else { 0 }
+}
+
+// The desk leaves off the notes, so each comma's cell has a column to land in.
+test "commas that are typed for + never drop a part" (first: Pieces, rest: List<Pieces>) {
+  cells = ([first] + rest)
+    .map(
+      pieces => pieces.filter(piece => is_readable(piece)).map(piece => text_of(piece)).join("+")
+    )
+    .filter(cell => not cell.is_empty())
+
+  if cells.size < 2 { return }
+
+  notes = ",note".repeat(cells.size - 1)
+  underlying = each("ACME", "USD")
+  text = each(
+    "root,underlying,deliverable{notes}\nACME1,{underlying},{cells.join(",")}",
+    "deliverable{notes},underlying,root\n{cells.join(",")},{underlying},ACME1",
+  )
+
+  expect AdjustmentTable.from_csv(text) fails csv.RecordError { line: 2, .. }
+}
+
+fn is_readable(piece: Piece) -> Bool {
+  (if piece.name is :usd { piece.amount.as_cash } else { piece.amount.as_shares }) is not none
 }
 
 // With this table, ACME1's worth is just ACME's price.
