@@ -20,13 +20,14 @@
 14. Giving a row never adds or loses a contract.
 15. Giving a row changes no other root's underlying or deliverable.
 16. A book lists every doubtful row of its table, and no other.
+17. In a CSV table that's accepted, no cell straight after a deliverable has the form of a readable one.
 
 ## Other rules
 - A symbol is written as `ACME1:2027-01-15:C:42.500`: the root, the expiry, C or P, and the strike in dollars with three places.
 - The package sends the feed `SUBSCRIBE`, and the feed answers with a symbol on each line and then `END`. That is one whole listing, and not a stream of prices.
 - By default, a listing is refused whole past 5 million lines or 200 MB, which is over three times a whole market.
 - A root that ends in a digit, but isn't in the table, gets a chain that's marked unlisted and has no underlying, since after a merger ACME2 may not belong to ACME at all.
-- A deliverable is the desk's own words, such as `150 ACME`. The package keeps them as they came, and reads them only to value a root or to find doubtful rows, so an unreadable one never gets a table refused.
+- A deliverable is the desk's own words, such as `150 ACME`. The package keeps them as they came, and reads them only to value a root or to find doubtful rows, so a table is never refused because one is unreadable.
 - In a deliverable, only U+0020 is a space, so a tab or a line break makes it unreadable. An amount may have leading zeros, which count toward its twelve digits.
 - Every name of shares in a deliverable needs a price, even if its amount is 0. Such a name also counts in deciding whether a row is doubtful.
 - A worth that's too large and an intrinsic value that's too large are different reasons. If the worth is too large, the root has no ladder and no intrinsic values, even those that would fit.
@@ -37,6 +38,7 @@
 - Two adjusted roots have separate chains, even if their rows give the same deliverable.
 - A table may repeat a row exactly. Its CSV may have other columns, and lines that are empty or only commas, even above the header. Every other line needs as many cells as the header, the three columns can't be repeated, and a deliverable can't be blank.
 - The refusal of a cell that spans lines is a `csv.RecordError`, which gives the column by its number, from 1. A row that isn't valid CSV, as when a quote is never closed or a CR is outside quotes, is refused for that instead.
+- The refusal of a stray comma is a `csv.RecordError` too, with the number of the column after the deliverable. A line that has another fault, such as too many cells, is refused for that instead. The header's cells may have any form.
 - A book has its own copy of the table, which changes only when that book is given a row. A row can be replaced, but to take one away, make a new book.
 - A book refuses a row just when a table with that row, in place of the root's old one, would be refused. Rows that have no contracts count too. A refusal changes nothing.
 - The refusal is `:underlying_is_adjusted`. It names the given row if that row's own underlying is wrong, and otherwise one of the rows that still name the root as their underlying.

@@ -120,7 +120,9 @@ A symbol is `ROOT:EXPIRY:SIDE:STRIKE`, as in `ACME1:2027-01-15:C:42.500`. The ro
 
 The table's CSV has a header that names the columns `root`, `underlying` and `deliverable`, and then a row on each line. A cell in quotes may have commas and doubled quotes, but no cell may span lines, since two `"` typed as ditto marks would hide a row that way. If any cell holds a CR or an LF, even in the header or in a column that isn't used, the whole table is refused, with the line where that cell begins. A row that you give to `AdjustmentTable.of` may have a deliverable of several lines.
 
-A deliverable is one or more parts joined by `+`, as in `40 BOLT + 310.00 USD`. A part is an amount, one or more spaces, and a name that's spelled as a root, and spaces around it are ignored. An amount is one to twelve digits. The name `USD` means dollars of cash, whose amount may go on with a point and one to three places, and any other name means shares. Anything else is unreadable, and so is a `USD` part in a row whose underlying is named USD. An unreadable deliverable never gets a table refused, but its root has no worth.
+A comma that's typed in a deliverable, as in `ACME2,BOLT,40 BOLT, 310.00 USD`, would push part of it into the next column. So the whole table is refused, with the line, if the cell straight after a deliverable, quoted or not, has the form of a readable deliverable. For this, a `USD` part is always cash. Join the parts with `+`, or move that column.
+
+A deliverable is one or more parts joined by `+`, as in `40 BOLT + 310.00 USD`. A part is an amount, one or more spaces, and a name that's spelled as a root, and spaces around it are ignored. An amount is one to twelve digits. The name `USD` means dollars of cash, whose amount may go on with a point and one to three places, and any other name means shares. Anything else is unreadable, and so is a `USD` part in a row whose underlying is named USD. A table is never refused because a deliverable is unreadable, but its root has no worth.
 
 The feed is sent the line `SUBSCRIBE`, and answers with a symbol on each line and then the line `END`. `NetworkFeed` gives up after 30 seconds of silence, or another `idle_timeout` that you give it. Connecting gets the same time, except that Stet allows a TLS handshake at most 25 seconds. To limit the whole call, wrap it in `tasks.limit_waits`.
 
@@ -129,6 +131,8 @@ So that a runaway feed can't use up your memory, `NetworkFeed` refuses a listing
 ## The table's limits
 - No underlying's name can end in a digit. A company whose root does, such as K2, needs a row that gives it another name, such as `K2,KTWO,100 K2`.
 - An adjusted root that doesn't end in a digit, and has no row, is taken to be standard, with no warning.
+- A column of old deliverables can't come straight after the deliverable.
+- A stray comma before other words, as in `40 BOLT, plus cash`, isn't caught, if the line still has as many cells as the header.
 - A table's file that was cut short may be accepted, so the desk should replace the file whole.
 
 ## Testing your program
@@ -171,7 +175,7 @@ proved.stet states the main rules. `stet prove` refuses a claim that's only test
 - A root in the table resolves to the underlying that its row names, and an underlying always resolves to itself.
 - No root resolves to a *sibling*, meaning a root that ends in a digit, or whose row names another company.
 - `AdjustmentTable.of` refuses rows only if they disagree, or name a sibling as an underlying.
-- If a CSV table is accepted, its rows are exactly the lines below the header that aren't blank. Each has as many cells as the header, and no cell in any line holds a CR or an LF. The proof relies on Stet's csv library to split the text into lines and cells, and that step is only tested here.
+- If a CSV table is accepted, its rows are exactly the lines below the header that aren't blank. Each has as many cells as the header, no cell in any line holds a CR or an LF, and no cell straight after a deliverable has the form of one. The proof relies on Stet's csv library to split the text into lines and cells, and that step is only tested here.
 
 **Chains**
 - Every contract that parses is in its own root's chain, at its own expiry and strike, and nowhere else. A book has no contract that it wasn't given.

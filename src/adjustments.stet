@@ -82,7 +82,8 @@ pub fn AdjustmentTable.of(rows: [Adjustment]) -> AdjustmentTable fails TableErro
 }
 
 // Reads a table whose header names the columns root, underlying and deliverable. Any other
-// columns are ignored. A table is refused if any of its cells spans lines.
+// columns are ignored. A table is refused if any of its cells spans lines, or if the cell after a
+// deliverable reads as one too.
 pub fn AdjustmentTable.from_csv(text: Str) -> AdjustmentTable
     fails TableError | csv.ParseError | csv.RecordError {
   // No line is hidden inside a cell, even in the header or in a column that's ignored.

@@ -96,6 +96,12 @@ internal fn read_parts(row: Adjustment) -> List<Part>? {
   parts
 }
 
+internal fn reads_as_deliverable(text: Str) -> Bool {
+  claim result == has_deliverable_form(text)
+
+  text.split('+').all(part => read_part(part) is not none)
+}
+
 internal fn names_only_other_shares(row: Adjustment) -> Bool {
   claim result == is_doubtful(row)
 

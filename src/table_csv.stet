@@ -4,7 +4,7 @@
 import csv
 import error
 import ./adjustments { Adjustment, Deliverable }
-import ./deliverables { has_deliverable_form }
+import ./deliverables { has_deliverable_form, reads_as_deliverable }
 import ./symbols { Root }
 
 const column_names: List<Text> = ["root", "underlying", "deliverable"]
@@ -58,6 +58,10 @@ internal fn read_rows(text: Str) -> List<Adjustment> fails csv.ParseError | csv.
   }
 
   claim if succeeds {
+    every at in 1..sheet.size { not has_stray_comma(sheet[0], sheet[at]) }
+  }
+
+  claim if succeeds {
     every at in 1..sheet.size {
       any row in result { spells_row(sheet, at, row) }
     }
@@ -81,6 +85,7 @@ internal fn read_rows(text: Str) -> List<Adjustment> fails csv.ParseError | csv.
     invariant 1 <= done <= sheet.size and filled_lines(reader.remaining()) == sheet[done..]
     invariant same_cells(header, sheet[0])
     invariant every at in 0..done { is_one_line(sheet[at]) }
+    invariant every at in 1..done { not has_stray_comma(sheet[0], sheet[at]) }
 
     // Each line that's been read has its row.
     invariant every at in 1..done {
@@ -106,6 +111,15 @@ internal fn read_rows(text: Str) -> List<Adjustment> fails csv.ParseError | csv.
       deliverable: Deliverable.of(reader.row[deliverable_at])
         else fail refusal("deliverable", reader.line, "can't be blank"),
     })
+
+    // If a later cell was left off, a comma that's typed for a + leaves the count of cells right.
+    if reader.row.get(deliverable_at + 1) is some(next) and reads_as_deliverable(next) {
+      fail refusal(
+        "column {deliverable_at + 2}",
+        reader.line,
+        "this reads as more of the deliverable, so join the parts with + or move that column",
+      )
+    }
 
     prove spells_row(sheet, done - 1, rows[rows.size - 1])
   }

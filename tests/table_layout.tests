@@ -1,7 +1,7 @@
 // Lays known rows out as CSV in any way that the desk may, and reads them back.
 
 import csv
-import option_chain { Adjustment, AdjustmentTable, Root }
+import option_chain { Adjustment, AdjustmentTable, Deliverable, Root }
 
 table Heading | written: Str {
   root        | "root"
@@ -52,6 +52,12 @@ fn cell_of(column: Heading, row: Adjustment, note: Str) -> Text {
   }
 }
 
+fn is_readable(cell: Str) -> Bool {
+  deliverable = Deliverable.of(cell) else return false
+  adjustments = AdjustmentTable.of([Adjustment { root: "ACME1", underlying: "ACME", deliverable }])
+  not (adjustments.worth("ACME1", Map()) fails :unreadable_deliverable)
+}
+
 fn line_of(cells: [Text]) -> Text {
   var writer = csv.Writer.for_programs(',', line_ending: :lf)
   writer.write_row(cells)
@@ -62,7 +68,15 @@ fn lines_of(entries: [Entry], layout: Layout) -> List<Text> {
   columns = columns_of(layout)
   var lines: List<Text> = [line_of(columns.map(column => "{column.written}"))]
   for at, entry in entries {
-    lines.push(line_of(columns.map(column => cell_of(column, row_of(at, entry), entry.note))))
+    var cells = columns.map(column => cell_of(column, row_of(at, entry), entry.note))
+    for place in 1..cells.size {
+      // Anywhere else, a note may read as a deliverable.
+      if columns[place - 1] is :deliverable and is_readable(cells[place]) {
+        cells[place] = "was {cells[place]}"
+      }
+    }
+
+    lines.push(line_of(cells))
   }
 
   for gap in layout.gaps {

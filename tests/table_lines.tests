@@ -3,7 +3,7 @@
 import option_chain { AdjustmentTable, Root }
 
 table Cell | typed: Str             | is_closed: Bool {
-  plain    | "25 BOLT"              | true
+  plain    | "25 new BOLT"          | true
   quoted   | `"1,500 BOLT ""new"""` | true
   ditto    | `"`                    | false
   opening  | `"as above`            | false
