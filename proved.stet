@@ -305,3 +305,15 @@ pub proof fn no_chain_is_misfiled_in_silence(book: Book, root: Root, parts: [Par
     part is :shares(_, name) and book.chains_under(name).any(chain => chain.root == root)
   }
 }
+
+// A program can look up whatever a person types, and is never shown a chain for another word.
+pub fn any_text_can_be_looked_up(book: Book, text: Str) -> (List<Root>, Root?) {
+  claim never panics
+  claim every root in result.0 {
+    book.adjustments.underlying(root) is some(underlying) and underlying == text
+  }
+
+  claim if result.1 is some(root) { root == text }
+
+  (book.chains_under(text).map(chain => chain.root), book.chain(text)?.root)
+}

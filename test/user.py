@@ -26,6 +26,11 @@ fn print_ladders(book: Book, prices: Prices) {
   for chain in book.unvalued_chains(prices) { Console.print("{chain.root}: {chain.reason}") }
 }
 
+fn look_up(book: Book, word: Str) {
+  for chain in book.chains_under(word) { Console.print(chain.root) }
+  if book.chain(word) is some(chain) { Console.print(chain.root) }
+}
+
 fn give_row(edit book: Book, root: Str, underlying: Str, deliverable: Str) {
   row = Adjustment {
     root: Root.of(root) else return,
@@ -41,6 +46,7 @@ fn main() {
   var book = Book.of(adjustments, ["ACME1:2027-01-15:C:42.500", "junk"])
   give_row(edit book, "ACME1", "ACME", "120 ACME")
   Console.print("{book.underlyings()} {book.rejects.size}")
+  look_up(book, "acme")
   print_ladders(book, Map.of_pairs([("ACME", 30_000)]))
 }
 """
