@@ -21,6 +21,7 @@
 15. Giving a row changes no other root's underlying or deliverable.
 16. A book lists every doubtful row of its table, and no other.
 17. In a CSV table that's accepted, no cell straight after a deliverable has the form of a readable one.
+18. No text that's looked up among a book's chains stops a user's program.
 
 ## Other rules
 - A symbol is written as `ACME1:2027-01-15:C:42.500`: the root, the expiry, C or P, and the strike in dollars with three places.

@@ -44,6 +44,8 @@ fn main() {
 | `book.chain(root)`, `.has(symbol)` | Look up one chain, or one contract |
 | `chain.expiries()`, `.pairs(expiry)`, `.pair(expiry, strike)` | Read a chain, earliest expiry and lowest strike first |
 
+`chains_under` and `chain` take any text, and find nothing if it isn't spelled as a root. Nothing is trimmed or put in capitals, so `acme` doesn't find ACME.
+
 A root that doesn't end in a digit can be adjusted *in place*, by a row that names it as its own underlying, such as `ACME,ACME,5400.00 USD`. Its chain is then adjusted, under its own name, so read a chain's `terms` and not its name to tell whether it's standard. Other rows may name that root as their underlying, and each keeps its own chain and deliverable.
 
 A root that ends in a digit but isn't in the table is *unlisted*. It gets a chain, but under no underlying, so check `unlisted_chains()` as well as `rejects`.
@@ -165,7 +167,8 @@ proved.stet states the main rules. `stet prove` refuses a claim that's only test
 
 **Panics**
 - Nothing in the package panics, whatever the feed sends or the table holds, and no loop runs forever, unless it's waiting for the feed. This doesn't cover running out of memory.
-- Your own call can still panic, if you pass a misspelled root such as `acme`, a blank deliverable, or a negative price, strike or count. That goes for a lookup too, such as `chains_under(word)`. Check outside input first, with `Root.of` and the like. If your program says `must not panic`, `stet prove` shows the calls that need a check.
+- `chains_under` and `chain` never panic, whatever text you give them. They find nothing for one that isn't spelled as a root.
+- Your other calls can still panic, if you pass a misspelled root such as `acme`, a blank deliverable, or a negative price, strike or count. That goes for the table's lookups, such as `adjustments.terms(word)`. Check outside input first, with `Root.of` and the like. If your program says `must not panic`, `stet prove` shows the calls that need a check.
 
 **Symbols**
 - Formatting a parsed symbol gives back the original text, and every symbol's text parses back to that symbol.
@@ -209,4 +212,4 @@ proved.stet states the main rules. `stet prove` refuses a claim that's only test
 - The words of each reason for having no worth or value, and valuing a chain of 5 million strikes and a deliverable of 2 million parts.
 - Which error `set_row` gives for a refused row, and that a row takes far less time than making a whole market's book.
 - The demo, over a real socket in plain text, on a whole market and on feeds that flood it. TLS is tested on a simulated network, with no real certificates.
-- That `stet add` reports no panic and no unproved guard, and that a program that builds a book, gives it a row and values it can say `must not panic`.
+- That `stet add` reports no panic and no unproved guard, and that a program that builds a book, gives it a row, looks up an unchecked word and values the book can say `must not panic`.

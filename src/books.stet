@@ -115,14 +115,23 @@ pub fn Book.set_row(edit self, row: Adjustment) fails TableError {
 }
 
 pub fn Book.has(self, symbol: Symbol) -> Bool {
-  @chain(symbol.root) is some(chain) and chain.has(symbol)
+  @chain_of_root(symbol.root) is some(chain) and chain.has(symbol)
 }
 
-// Returns the chain of exactly this root, or none if it has no contracts.
-pub fn Book.chain(self, root: Root) -> read Chain? {
+// Returns the chain of exactly this root. It's none if the root has no contracts, or if the text
+// isn't spelled as a root.
+pub fn Book.chain(self, root: Str) -> read Chain? {
+  from self
+
   claim if result is some(chain) {
-    chain.root == root and chain.terms == @adjustments.terms(root)
+    chain.root == root and chain.terms == @adjustments.terms(chain.root)
   }
+
+  @chain_of_root(try Root.of(root))
+}
+
+fn Book.chain_of_root(self, root: Root) -> read Chain? {
+  from self
 
   group = try @by_underlying.get(@adjustments.underlying(root))
   group.get(root)
@@ -157,13 +166,20 @@ pub fn Book.underlyings(self) -> List<Root> {
   underlyings.keys().sorted()
 }
 
-// Lists an underlying's chains, both standard and adjusted, by root.
-pub fn Book.chains_under(self, underlying: Root) -> List<read Chain> {
+// Lists an underlying's chains, both standard and adjusted, by root. A text that isn't spelled as a
+// root has none.
+pub fn Book.chains_under(self, underlying: Str) -> List<read Chain> {
   from self
 
-  claim lists_chains_under(self, underlying, result)
+  claim if Root.of(underlying) is some(root) {
+    lists_chains_under(self, root, result)
+  } else {
+    result.is_empty()
+  }
 
-  @chains_in_group(underlying)
+  // Passing none on would find the unlisted chains.
+  root = Root.of(underlying) else return []
+  @chains_in_group(root)
 }
 
 // Lists the chains whose underlying is unknown because the table lacks their root, by root.
