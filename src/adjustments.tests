@@ -150,6 +150,12 @@ test "ditto marks can't hide a row, whether or not their column is used" {
     and "{e}" == "column {column}: a cell can't span lines, on line 3"
 }
 
+test "ditto marks are refused in the first row too" {
+  text = "root,underlying,deliverable\nACME1,ACME,\"\nOLDCO,BOLT,\"\n"
+  expect (AdjustmentTable.from_csv(text) fails e)
+    and "{e}" == "column 3: a cell can't span lines, on line 2"
+}
+
 test "a cell of the header can't span lines" {
   text = "\nroot,underlying,deliverable,\"desk\nnote\"\nACME1,ACME,150 ACME,split\n"
   expect (AdjustmentTable.from_csv(text) fails e)
