@@ -10,19 +10,40 @@ import option_chain { Adjustment, AdjustmentTable }
 
 const text = "root,underlying,deliverable\\nACME1,ACME,\\"\\nOLDCO,BOLT,\\"\\n"
 
-fn main() {
-  Console.print("OLDCO is {AdjustmentTable.of(csv.decode<Adjustment>(text, ',')).terms("OLDCO")}")
+fn read_rows() -> List<Adjustment> {
+  ROUTE
 }
+
+fn main() { Console.print("OLDCO is {AdjustmentTable.of(read_rows()).terms("OLDCO")}") }
 """
 
-program = Path("tmp/csv_route.stet")
-program.parent.mkdir(exist_ok=True)
-program.write_text(PROGRAM)
-try:
-    done = subprocess.run(
-        ["stet", "run", program], stdout=subprocess.PIPE, stderr=subprocess.STDOUT, text=True
-    )
-finally:
-    program.unlink()
+# Each of the csv library's ways to make a record.
+ROUTES = [
+    "csv.decode<Adjustment>(text, ',')",
+    "csv.decode_with<Adjustment>(text, csv.Options {})",
+    """var reader = csv.named_reader(text, ','), rows = List<Adjustment>()
+  while reader.next() { rows.push(reader.decode<Adjustment>()) }
+  rows""",
+    """var reader = csv.named_line_reader(','), rows = List<Adjustment>()
+  for line in text.lines() {
+    if reader.add_line("{line}\\n") is :row { rows.push(reader.decode<Adjustment>()) }
+  }
 
-assert done.returncode != 0 and "`Adjustment` hasn't opted in to CSV" in done.stdout, done.stdout
+  rows""",
+]
+
+
+def run(route):
+    program = Path("tmp/csv_route.stet")
+    program.parent.mkdir(exist_ok=True)
+    program.write_text(PROGRAM.replace("ROUTE", route))
+    try:
+        return subprocess.run(
+            ["stet", "run", program], stdout=subprocess.PIPE, stderr=subprocess.STDOUT, text=True
+        ).stdout
+    finally:
+        program.unlink()
+
+
+printed = [run(route) for route in ROUTES]
+assert all("error: refused: `Adjustment` hasn't opted in to CSV" in text for text in printed), printed
