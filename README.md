@@ -120,7 +120,7 @@ A price and a count are zero or more, so check a number from outside with `Money
 ## The formats
 A symbol is `ROOT:EXPIRY:SIDE:STRIKE`, as in `ACME1:2027-01-15:C:42.500`. The root is a capital letter followed by capital letters and digits, and the side is C or P. The strike is in dollars, with exactly three places and no leading zero, as in `0.125`.
 
-The table's CSV has a header that names the columns `root`, `underlying` and `deliverable`, and then a row on each line. A cell in quotes may have commas and doubled quotes, but no cell may span lines, since two `"` typed as ditto marks would hide a row that way. If any cell holds a CR or an LF, even in the header or in a column that isn't used, the whole table is refused, with the line where that cell begins. A row that you give to `AdjustmentTable.of` may have a deliverable of several lines.
+The table's CSV has a header that names the columns `root`, `underlying` and `deliverable`, and then a row on each line. A cell in quotes may have commas and doubled quotes, but no cell may span lines, since two `"` typed as ditto marks would hide a row that way. If any cell holds a CR or an LF, even in the header or in a column that isn't used, the whole table is refused, with the line where that cell begins. A row that you give to `AdjustmentTable.of` may have a deliverable of several lines. Read CSV by `from_csv`, since a general reader makes none of these checks. `csv.decode<Adjustment>` and the like don't compile, though nothing stops you from decoding a record of your own.
 
 A comma that's typed in a deliverable, as in `ACME2,BOLT,40 BOLT, 310.00 USD`, would push part of it into the next column. So the whole table is refused, with the line, if the cell straight after a deliverable, quoted or not, has the form of a readable deliverable. For this, a `USD` part is always cash. Join the parts with `+`, or move that column.
 
@@ -208,6 +208,7 @@ proved.stet states the main rules. `stet prove` refuses a claim that's only test
 - Cutting the feed's bytes into lines: that none is lost, and that an unfinished one is never used. Generated listings are sent in pieces of many sizes. A listing that's cut off at any byte, or meets a simulated network fault, is whole or refused.
 - That a good listing is accepted, which `FeedError` a bad one gets, the idle timeout, `max_bytes`, and that the connection is closed.
 - That each line of an accepted table's text is blank or is a row, on generated tables with stray quotes.
+- That the csv library's readers can't be asked for an `Adjustment`.
 - That a good CSV table is accepted, in generated layouts, and which error and message a bad table gets.
 - The words of each reason for having no worth or value, and valuing a chain of 5 million strikes and a deliverable of 2 million parts.
 - Which error `set_row` gives for a refused row, and that a row takes far less time than making a whole market's book.

@@ -9,9 +9,8 @@ import ./values { Prices, ValueTooLarge, WorthError, intrinsic_value_of, worth_o
 // What one contract delivers, in the desk's own words, such as "150 ACME".
 pub type Deliverable = Text where not it.is_blank(), "can't be blank"
 
-// One row of the table.
+// One row of the table. It mustn't opt in to csv.Csv, whose readers let ditto marks hide a row.
 pub data Adjustment { root: Root, underlying: Root, deliverable: Deliverable }
-Adjustment is csv.Csv
 
 // What a root's contracts are on, and what they deliver.
 pub type Terms =

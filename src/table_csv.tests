@@ -2,6 +2,17 @@ fn outcome<E: Shown>(read_table: fn() -> List<Adjustment> fails E) -> Text {
   "{read_table() catch problem { return "refused: {problem}" }}"
 }
 
+data DecodedRow { root: Root, underlying: Root, deliverable: Deliverable }
+DecodedRow is csv.Csv
+
+fn decoded_rows(text: Str) -> List<Adjustment> {
+  csv.decode<DecodedRow>(text, ',').map(row => Adjustment {
+    root: row.root,
+    underlying: row.underlying,
+    deliverable: row.deliverable,
+  })
+}
+
 test "a table reads as csv.decode would read it" {
   header = each(
     "root,underlying,deliverable",
@@ -33,7 +44,7 @@ test "a table reads as csv.decode would read it" {
 
   ending = each("\n", "\r\n")
   text = "{header}{ending}{row}{each("", "{ending}OLDCO,BOLT,25 BOLT{ending}")}"
-  expect outcome(() => read_rows(text)) == outcome(() => csv.decode<Adjustment>(text, ','))
+  expect outcome(() => read_rows(text)) == outcome(() => decoded_rows(text))
 }
 
 test "a table with no header is refused, at its first line that isn't blank" {
