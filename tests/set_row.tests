@@ -1,6 +1,8 @@
 // Giving a book one row.
 
-import option_chain { Book, Chain, Pair, QuoteFeed, Root, Symbol, UnvaluedChain }
+import option_chain {
+  Adjustment, AdjustmentTable, Book, Chain, Pair, QuoteFeed, Root, Symbol, UnvaluedChain,
+}
 import time { Date }
 import ./desk { book_with, chain_of, roots_under, row_of, table_with, usual_book, usual_prices }
 
@@ -22,6 +24,11 @@ fn listing(book: Book) -> List<(Root?, Chain)> {
 
   for chain in book.unlisted_chains() { listed.push((none, chain)) }
   listed
+}
+
+fn refusal_of(edit book: Book, row: Adjustment) -> Text? {
+  book.set_row(row) catch reason { return "{reason}" }
+  none
 }
 
 fn expect_as_it_was(book: Book) {
@@ -151,12 +158,39 @@ test "a row that would put a root under a sibling is refused, and changes nothin
   expect_as_it_was(book)
 }
 
+test "a root that can't move yet says which row to give first" {
+  var book = usual_book()
+  expect refusal_of(edit book, row_of("ACME", "BOLT", "40 BOLT"))
+    == "ACME can't move to BOLT while ACME1's row names ACME, so give ACME1 its new row first"
+  expect_as_it_was(book)
+}
+
+test "of several rows in the way, the first by root is named" {
+  rows = option_chain.sample_adjustments
+  var book = book_with(AdjustmentTable.of(each(rows, rows.reversed())))
+  expect refusal_of(edit book, row_of("BOLT", "ZED", "10 ZED"))
+    == "BOLT can't move to ZED while ACME2's row names BOLT, so give ACME2 its new row first"
+}
+
+test "a row's own wrong underlying is reported before any row that's in its way" {
+  var book = usual_book()
+  expect refusal_of(edit book, row_of("ACME", "OLDCO", "40 BOLT"))
+    == "ACME maps to OLDCO, which is an adjusted root and not an underlying"
+}
+
+test "a whole table that has half of a merger names the row that was left behind" {
+  rows = [row_of("ACME", "BOLT", "40 BOLT"), row_of("ACME1", "ACME", "150 ACME")]
+  expect (AdjustmentTable.of(rows) fails e)
+    and "{e}" == "ACME1 maps to ACME, which is an adjusted root and not an underlying"
+}
+
 test "a merger is given a row at a time, with the old underlying last" {
   var book = usual_book()
   book.set_row(row_of("ACME1", "BOLT", "60 BOLT"))
   book.set_row(row_of("ACME", "BOLT", "40 BOLT"))
   expect book.underlyings() == ["BOLT"]
   expect roots_under(book, "BOLT") == ["ACME", "ACME1", "ACME2", "BOLT", "OLDCO"]
+  expect chain_of(book, "ACME").worth(usual_prices) == 285_000
 }
 
 test "a chain that was copied before the row was given keeps its old terms" {
