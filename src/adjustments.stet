@@ -21,6 +21,7 @@ pub type Terms =
 pub type TableError =
   | conflicting_rows(root: Root)
   | underlying_is_adjusted(root: Root, underlying: Root)
+  | move_is_blocked(root: Root, underlying: Root, blocker: Root)  // only for a row that's given
 
 pub TableError is Shown {
   fn text(self) -> Text {
@@ -28,6 +29,9 @@ pub TableError is Shown {
       :conflicting_rows(root) => "{root} has two rows that disagree"
       :underlying_is_adjusted(root, underlying) =>
         "{root} maps to {underlying}, which is an adjusted root and not an underlying"
+      :move_is_blocked(root, underlying, blocker) =>
+        "{root} can't move to {underlying} while {blocker}'s row names {root}, "
+          + "so give {blocker} its new row first"
     }
   }
 }
@@ -149,6 +153,30 @@ pub spec fn AdjustmentTable.has_room_for(self, row: Adjustment) -> Bool {
       (if other.root == row.underlying { other.underlying == other.root })
         and (if row.root == other.underlying { row.underlying == row.root })
     }
+  }
+}
+
+// Whether this reason for refusing the row is true of the table, and is the first that applies.
+pub spec fn AdjustmentTable.is_reason_to_refuse(self, row: Adjustment, reason: TableError) -> Bool {
+  is_adjusted = ends_in_digit(row.underlying)
+    or (row.underlying != row.root and @underlying(row.underlying) != row.underlying)
+
+  match reason {
+    :conflicting_rows(_) => false
+    :underlying_is_adjusted(root, underlying) =>
+      root == row.root and underlying == row.underlying and is_adjusted
+    :move_is_blocked(root, underlying, blocker) => root == row.root
+      and underlying == row.underlying
+      and underlying != root
+      and not is_adjusted
+      and @is_first_under(blocker, root)
+  }
+}
+
+// Whether `first` is the first by name of the other roots whose rows name this underlying.
+spec fn AdjustmentTable.is_first_under(self, first: Root, underlying: Root) -> Bool {
+  first != underlying and @underlying(first) == underlying and every root: Root {
+    if root != underlying and @underlying(root) == underlying { first <= root }
   }
 }
 

@@ -88,6 +88,7 @@ fn Book.file(edit self, take symbol: Symbol) {
 // sibling.
 pub fn Book.set_row(edit self, row: Adjustment) fails TableError {
   claim succeeds == (old @adjustments).has_room_for(row)
+  claim if fails reason { (old @adjustments).is_reason_to_refuse(row, reason) }
   claim if fails or (old @adjustments).terms(row.root) == :adjusted(row) {
     identical(self, old self)
   }
