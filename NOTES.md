@@ -1,7 +1,7 @@
 # Notes
 
 ## Open questions
-- The ticket says that any root may be given a row, but some rows would break rule 3, so they're refused. The one that the desk may meet is a merger: `ACME,BOLT,40 BOLT` is refused while ACME1's row names ACME. Taking ACME1 along would break rule 15. So the desk gives ACME1 its new row first, and then ACME. Does it need to give several rows in one call?
+None.
 
 ## Rules that must always hold
 1. Formatting a parsed symbol gives back the text that the feed sent.
@@ -42,7 +42,7 @@
 - The refusal of a stray comma is a `csv.RecordError` too, with the number of the column after the deliverable. A line that has another fault, such as too many cells, is refused for that instead. The header's cells may have any form.
 - A book has its own copy of the table, which changes only when that book is given a row. A row can be replaced, but to take one away, make a new book.
 - A book refuses a row just when a table with that row, in place of the root's old one, would be refused. Rows that have no contracts count too. A refusal changes nothing.
-- The refusal is `:underlying_is_adjusted`. It names the given row if that row's own underlying is wrong, and otherwise one of the rows that still name the root as their underlying.
+- Only a row that's given to a book is refused as `:move_is_blocked`. A whole table with the same rows is refused as `:underlying_is_adjusted`, which names a row that was left behind.
 - A strike may be zero, and an expiry may be any real date, even a past one.
 - Symbols aren't trimmed or put in capitals, and a blank line from the feed is rejected like any bad symbol.
 - The feed's lines end in LF or CR LF. Bytes that aren't UTF-8 show as U+FFFD in that line's reject.

@@ -73,7 +73,9 @@ fn list_acme3(edit book: Book) {
 
 The row takes the place of any that the root had, in this book's table alone. The root's chain keeps its contracts and moves under the row's underlying, and its values and ladders follow the new deliverable. A root that has no contracts gets no chain until one is added. Look a chain up again afterward, since a copy that you made earlier keeps the old row. In a book of 1.5 million contracts and 5,000 rows, which takes about a second to make, a row takes a few microseconds.
 
-A row that would put a root under a sibling fails with the `TableError` `:underlying_is_adjusted`, and changes nothing. That's a row whose underlying ends in a digit or has been moved to another company, or one that moves a root while other rows still name it as their underlying. So if ACME merges into BOLT, give `ACME1,BOLT,60 BOLT` first, and then `ACME,BOLT,40 BOLT`.
+A row that would put a root under a sibling fails with a `TableError`, and changes nothing. It's the first of these that applies:
+- `:underlying_is_adjusted(root, underlying)`, if the row's underlying ends in a digit or has been moved to another company.
+- `:move_is_blocked(root, underlying, blocker)`, if the row moves a root while other rows still name it as their underlying. The blocker is the first of those by root. So if ACME merges into BOLT, give `ACME1,BOLT,60 BOLT` first, and then `ACME,BOLT,40 BOLT`.
 
 Check words from outside with `Root.of(text)` and `Deliverable.of(text)`, which return none for a misspelled root or a blank deliverable.
 
@@ -190,6 +192,7 @@ proved.stet states the main rules. `stet prove` refuses a claim that's only test
 
 **Giving a row**
 - `set_row` refuses a row just when it would put a root under a sibling. A refused row changes nothing, and nor does one that the root already has.
+- A refusal's reason is true of the book's table, and is the first that applies. If rows are in the way, it names the first by root.
 - Once a row is taken, the table has it. The root's chain, if it has one, has the row's deliverable, and is listed only under the row's underlying. Values and ladders follow the new row, except in a copy that you made earlier.
 - Giving a row never adds or loses a contract, a chain or a reject, and changes no other root's underlying, deliverable or chain.
 
@@ -211,6 +214,6 @@ proved.stet states the main rules. `stet prove` refuses a claim that's only test
 - That the csv library's readers can't be asked for an `Adjustment`.
 - That a good CSV table is accepted, in generated layouts, and which error and message a bad table gets.
 - The words of each reason for having no worth or value, and valuing a chain of 5 million strikes and a deliverable of 2 million parts.
-- Which error `set_row` gives for a refused row, and that a row takes far less time than making a whole market's book.
+- The words of `set_row`'s refusals, and that a row takes far less time than making a whole market's book.
 - The demo, over a real socket in plain text, on a whole market and on feeds that flood it. TLS is tested on a simulated network, with no real certificates.
 - That `stet add` reports no panic and no unproved guard, and that a program that builds a book, gives it a row, looks up an unchecked word and values the book can say `must not panic`.

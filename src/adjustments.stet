@@ -124,6 +124,7 @@ pub fn AdjustmentTable.from_csv(text: Str) -> AdjustmentTable
 // the table that this makes.
 internal fn AdjustmentTable.set_row(edit self, take row: Adjustment) fails TableError {
   claim succeeds == (old self).has_room_for(row)
+  claim if fails reason { (old self).is_reason_to_refuse(row, reason) }
   claim if fails { identical(self, old self) }
   claim if succeeds {
     every root: Root {
@@ -140,7 +141,9 @@ internal fn AdjustmentTable.set_row(edit self, take row: Adjustment) fails Table
     }
 
     // Moving the root would leave such a row under a sibling.
-    if @other_root_under(row.root) is some(other) { fail :underlying_is_adjusted(other, row.root) }
+    if @first_other_under(row.root) is some(blocker) {
+      fail :move_is_blocked(row.root, row.underlying, blocker)
+    }
   }
 
   @by_root[row.root] = row
@@ -180,16 +183,26 @@ spec fn AdjustmentTable.is_first_under(self, first: Root, underlying: Root) -> B
   }
 }
 
-// Finds another root whose row names this one as its underlying.
-fn AdjustmentTable.other_root_under(self, underlying: Root) -> Root? {
+// Finds the first by name of the other roots whose rows name this one as their underlying.
+fn AdjustmentTable.first_other_under(self, underlying: Root) -> Root? {
   // Most roots that get a row can't be an underlying, so they're spared the search.
   if not can_be_underlying(@by_root, underlying) { return none }
 
+  var first: Root? = none
   for root, row in @by_root {
-    if row.underlying == underlying and root != underlying { return root }
+    invariant if first is some(found) { found != underlying and @underlying(found) == underlying }
+    invariant every done, kept in @by_root {
+      if not _rest.has(done) and kept.underlying == underlying and done != underlying {
+        first is some(found) and found <= done
+      }
+    }
+
+    if row.underlying != underlying or root == underlying { continue }
+    if first is some(found) and found < root { continue }
+    first = root
   }
 
-  none
+  first
 }
 
 pub fn AdjustmentTable.terms(self, root: Root) -> Terms {

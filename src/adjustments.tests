@@ -79,7 +79,7 @@ test "a root can't be moved until no other row names it as an underlying" {
   rows: List<Adjustment> = each([split], [in_place, split])
   moved = Adjustment { root: "ACME", underlying: "BOLT", deliverable: "40 BOLT" }
   var adjustments = AdjustmentTable.of(rows)
-  expect adjustments.set_row(moved) fails :underlying_is_adjusted("ACME1", "ACME")
+  expect adjustments.set_row(moved) fails :move_is_blocked("ACME", "BOLT", "ACME1")
   expect adjustments == AdjustmentTable.of(rows)
 
   adjustments.set_row(Adjustment { ..split, underlying: "BOLT" })

@@ -1,6 +1,6 @@
 // Compares a book, as its users see it, with a plain sorted list of lines.
 
-import option_chain { Adjustment, AdjustmentTable, Book, Chain, Root }
+import option_chain { Adjustment, AdjustmentTable, Book, Chain, Root, TableError }
 
 // There are few of each part, so that contracts often share a root, an expiry or a strike.
 table Name | root: Str | ends_in_digit: Bool {
@@ -144,6 +144,17 @@ fn resolves_to_no_sibling(rows: [Adjustment]) -> Bool {
   })
 }
 
+// The rows are those that the table would have had.
+fn model_refusal(rows: [Adjustment], given: Adjustment) -> TableError {
+  name = Name.all.first_where(known => known.root == given.underlying) else panic("it's a Name")
+  if name.ends_in_digit or model_terms(rows, name).0 != name.root {
+    return :underlying_is_adjusted(given.root, given.underlying)
+  }
+
+  in_the_way = rows.filter(row => row.underlying == given.root).map(row => row.root).sorted()
+  :move_is_blocked(given.root, given.underlying, in_the_way[0])
+}
+
 test "a book that's given rows agrees with a plain list" (
   drawn_rows: List<Row>,
   first_contracts: List<Contract>,
@@ -169,7 +180,7 @@ test "a book that's given rows agrees with a plain list" (
           book.set_row(row)
           rows = wanted
         } else {
-          expect book.set_row(row) fails :underlying_is_adjusted(_, _)
+          expect (book.set_row(row) fails e) and e == model_refusal(wanted, row)
           expect AdjustmentTable.of(wanted) fails :underlying_is_adjusted(_, _)
         }
       }

@@ -1,7 +1,8 @@
 // Giving a book one row.
 
 import option_chain {
-  Adjustment, AdjustmentTable, Book, Chain, Pair, QuoteFeed, Root, Symbol, UnvaluedChain,
+  Adjustment, AdjustmentTable, Book, Chain, Pair, QuoteFeed, Root, Symbol, TableError,
+  UnvaluedChain,
 }
 import time { Date }
 import ./desk { book_with, chain_of, roots_under, row_of, table_with, usual_book, usual_prices }
@@ -146,15 +147,15 @@ test "the same row changes nothing, and an unreadable one is kept as it came" {
 }
 
 test "a row that would put a root under a sibling is refused, and changes nothing" {
-  (row, root, underlying) = each(
-    (row_of("ACME3", "ACME1", "150 ACME"), "ACME3", "ACME1"),
-    (row_of("ACME3", "ACME3", "150 ACME"), "ACME3", "ACME3"),
-    (row_of("ACME3", "OLDCO", "25 BOLT"), "ACME3", "OLDCO"),
-    (row_of("ACME", "BOLT", "40 BOLT"), "ACME1", "ACME"),
+  (row, refusal) = each(
+    (row_of("ACME3", "ACME1", "150 ACME"), TableError.underlying_is_adjusted("ACME3", "ACME1")),
+    (row_of("ACME3", "ACME3", "150 ACME"), TableError.underlying_is_adjusted("ACME3", "ACME3")),
+    (row_of("ACME3", "OLDCO", "25 BOLT"), TableError.underlying_is_adjusted("ACME3", "OLDCO")),
+    (row_of("ACME", "BOLT", "40 BOLT"), TableError.move_is_blocked("ACME", "BOLT", "ACME1")),
   )
 
   var book = usual_book()
-  expect (book.set_row(row) fails e) and e == :underlying_is_adjusted(Root(root), Root(underlying))
+  expect (book.set_row(row) fails e) and e == refusal
   expect_as_it_was(book)
 }
 
