@@ -1,5 +1,5 @@
-// Values the longest listing that the feed allows by default, and a very long deliverable, and
-// gives rows to a whole market's book.
+// Values the longest listing that the feed allows by default, and a very long deliverable, reads a
+// very long table, and gives rows to a whole market's book.
 
 import option_chain { Adjustment, AdjustmentTable, Book, Prices, Root, Symbol, strike_text }
 import time { Date }
@@ -52,6 +52,30 @@ fn check_many_parts() {
   panic("BOLT has no price")
 }
 
+// Every row names ACME, and every other one delivers another company's shares.
+fn check_many_rows() {
+  lines = List.filled_by(1_000_000, at => {
+    "R{999_999 - at},ACME,150 {if at % 2 == 0 { "ACME" } else { "ACEM" }},was 100 ACME"
+  })
+
+  text = "root,underlying,deliverable,note\n{lines.join("\n")}"
+  var book = Book.of(AdjustmentTable.from_csv(text), ["R0:{january}:C:1.000"])
+  doubtful = book.doubtful_rows().map(row => row.root)
+  ensure(doubtful.size == 500_000 and doubtful.is_sorted())
+
+  word = "{"R".repeat(10_000_000)}."
+  ensure(book.chains_under(word).is_empty() and book.chain(word) is none)
+
+  stray = "{text}\nACME1,ACME,1 ACME,{"1 BOLT + ".repeat(1_000_000)}1 USD"
+  ensure(refusal_of(() => { _ = AdjustmentTable.from_csv(stray) }).ends_with("on line 1000002"))
+  ensure(refusal_of(() => book.set_row(row_of("ACME", "BOLT"))).contains("while R0's row"))
+}
+
+fn refusal_of<E: Shown>(action: fn() fails E) -> Text {
+  action() catch reason { return "{reason}" }
+  panic("it wasn't refused")
+}
+
 // Moving a chain away and back 100 times has to take less time than making the book did.
 fn check_giving_rows(companies: Size) {
   rows = List.filled_by(companies, at => row_of("R{at}X1", "R{at}X"))
@@ -85,6 +109,7 @@ fn main() {
   check_many_strikes()
   check_many_chains()
   check_many_parts()
+  check_many_rows()
   check_giving_rows(5000)
   check_giving_rows(1)  // One chain has every contract.
 }
