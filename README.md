@@ -128,7 +128,7 @@ A comma that's typed in a deliverable, as in `ACME2,BOLT,40 BOLT, 310.00 USD`, w
 
 A deliverable is one or more parts joined by `+`, as in `40 BOLT + 310.00 USD`. A part is an amount, one or more spaces, and a name that's spelled as a root, and spaces around it are ignored. An amount is one to twelve digits. The name `USD` means dollars of cash, whose amount may go on with a point and one to three places, and any other name means shares. Anything else is unreadable, and so is a `USD` part in a row whose underlying is named USD. A table is never refused because a deliverable is unreadable, but its root has no worth.
 
-The feed is sent the line `SUBSCRIBE`, and answers with a symbol on each line and then the line `END`. `NetworkFeed` gives up after 30 seconds of silence, or another `idle_timeout` that you give it. Connecting gets the same time, except that Stet allows a TLS handshake at most 25 seconds. To limit the whole call, wrap it in `tasks.limit_waits`.
+The feed is sent the line `SUBSCRIBE`, and answers with a symbol on each line and then the line `END`. `NetworkFeed` gives up after 30 seconds of silence, or another `idle_timeout` that you give it. Connecting gets the same time, except that Stet allows a TLS handshake at most 25 seconds. To limit the whole call, wrap it in `tasks.limit_waits`. No client certificate can be given to the feed, so one that asks for it can't be used.
 
 So that a runaway feed can't use up your memory, `NetworkFeed` refuses a listing of more than 5 million lines or 200 MB. To change those, set its `max_lines` and `max_bytes`. Within them, the largest book that we could make took about 4 GB, with a new, long root on every line.
 
@@ -137,7 +137,8 @@ So that a runaway feed can't use up your memory, `NetworkFeed` refuses a listing
 - An adjusted root that doesn't end in a digit, and has no row, is taken to be standard, with no warning.
 - A column of old deliverables can't come straight after the deliverable.
 - A stray comma before other words, as in `40 BOLT, plus cash`, isn't caught, if the line still has as many cells as the header.
-- A table's file that was cut short may be accepted, so the desk should replace the file whole.
+- A table that's cut short may be accepted, and can give a wrong worth, as when `40 BOLT + 310.00 USD` is cut after `40 BOLT`. So the desk should replace the file whole.
+- A deliverable can't name shares of a company called USD, since that name means cash.
 
 ## Testing your program
 `with option_chain` gives a test a fake feed, which lists standard, adjusted, unlisted and bad symbols. To choose your own, write `with QuoteFeed = option_chain.FakeFeed { symbols: […] }`, or set its `failure`.
