@@ -95,7 +95,7 @@ pub fn AdjustmentTable.from_csv(text: Str) -> AdjustmentTable
     every cells in sheet { is_one_line(cells) }
   }
 
-  // No part of a deliverable is left behind in the next cell.
+  // Nothing that reads as the rest of a deliverable is left behind in the next cell.
   claim if succeeds {
     every at in 1..sheet.size { not has_stray_comma(sheet[0], sheet[at]) }
   }

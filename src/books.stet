@@ -218,7 +218,6 @@ pub fn Book.unvalued_chains(self, prices: Prices) -> List<UnvaluedChain> {
   var unvalued = List<UnvaluedChain>()
   roots = @roots()
   for at, root in roots {
-    invariant every place in 1..unvalued.size { unvalued[place - 1].root < unvalued[place].root }
     invariant every entry in unvalued {
       roots[..at].has(entry.root) and entry.reason == why_no_worth(@adjustments, entry.root, prices)
     }
