@@ -110,6 +110,17 @@ pub fn Book.set_row(edit self, row: Adjustment) fails TableError {
   var chain = old_group.swap_remove(row.root) else return
   if old_group.is_empty() { @by_underlying.swap_remove(old_underlying) }
 
+  // Without these steps the search is so long that a user's own `stet prove` may give up on it.
+  prove every underlying, others in @by_underlying {
+    not others.is_empty() and every root, other in others {
+      root != row.root
+        and other.root == root
+        and (any symbol: Symbol { other.has(symbol) })
+        and other.terms == @adjustments.terms(root)
+        and @adjustments.underlying(root) == underlying
+    }
+  }
+
   chain.set_terms(:adjusted(row))
   edit group = @by_underlying.get_or_insert(row.underlying, Map())
   group[row.root] = chain
