@@ -208,3 +208,10 @@ test "a company whose root ends in a digit needs another name" {
     "K2",
   )
 }
+
+test "a bad cell is reported before rows that disagree, and those before a sibling" {
+  text = "root,underlying,deliverable\nACME2,ACME1,150 ACME\nBOLT1,BOLT,10 BOLT\nBOLT1,BOLT,20 BOLT"
+  expect (AdjustmentTable.from_csv(text) fails e) and "{e}" == "BOLT1 has two rows that disagree"
+  expect (AdjustmentTable.from_csv("{text}\nzed,ZED,1 ZED") fails e)
+    and "{e}" == "root: must be a capital letter followed by capital letters and digits, on line 5"
+}

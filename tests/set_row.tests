@@ -5,7 +5,9 @@ import option_chain {
   UnvaluedChain,
 }
 import time { Date }
-import ./desk { book_with, chain_of, roots_under, row_of, table_with, usual_book, usual_prices }
+import ./desk {
+  book_with, chain_of, no_prices, roots_under, row_of, table_with, usual_book, usual_prices,
+}
 
 with option_chain
 
@@ -199,4 +201,61 @@ test "a chain that was copied before the row was given keeps its old terms" {
   copied = chain_of(book, "ACME1")
   book.set_row(row_of("ACME1", "ACME", "120 ACME"))
   expect copied.worth(usual_prices) == 4_500_000
+}
+
+test "one loop gives each unlisted root a row" {
+  var book = usual_book()
+  book.add("BOLT7:2027-01-15:C:5.000")
+  for root in book.unlisted_chains().map(chain => chain.root) {
+    book.set_row(row_of(root, "BOLT", "50 BOLT"))
+  }
+
+  expect roots_under(book, "BOLT") == ["ACME2", "ACME3", "BOLT", "BOLT7", "OLDCO"]
+  expect chain_of(book, each("ACME3", "BOLT7")).worth(usual_prices) == 356_250
+  expect book.unlisted_chains().is_empty() and book.doubtful_rows().is_empty()
+  expect book.unvalued_chains(usual_prices).is_empty()
+}
+
+test "a new book has the row only if it's made from this book's table" {
+  first_table = table_with()
+  var book = book_with(first_table)
+  book.set_row(row_of("ACME1", "ACME", "120 ACME"))
+  expect chain_of(book_with(book.adjustments), "ACME1").worth(usual_prices) == 3_600_000
+  expect chain_of(book_with(first_table), "ACME1").worth(usual_prices) == 4_500_000
+}
+
+test "rows that have no contracts block a move too, and YAK10 comes before YAK2" {
+  var book = usual_book()
+  book.set_row(row_of("YAK2", "YAK", "10 YAK"))
+  book.set_row(row_of("YAK10", "YAK", "10 YAK"))
+  expect refusal_of(edit book, row_of("YAK", "BOLT", "5 ZED"))
+    == "YAK can't move to BOLT while YAK10's row names YAK, so give YAK10 its new row first"
+  expect book.doubtful_rows().is_empty()
+}
+
+test "a root that's moved back is adjusted in place, and can be an underlying again" {
+  var book = usual_book()
+  moved_back = row_of("OLDCO", "OLDCO", "100 OLDCO")
+  book.set_row(moved_back)
+  expect book.underlyings() == ["ACME", "BOLT", "OLDCO"]
+  expect chain_of(book, "OLDCO").terms == :adjusted(moved_back)
+  expect chain_of(book, "OLDCO").worth(usual_prices) fails :missing_price("OLDCO")
+
+  row = row_of("ACME3", "OLDCO", "25 BOLT")
+  book.set_row(row)
+  expect roots_under(book, "OLDCO") == ["ACME3", "OLDCO"]
+  expect chain_of(book, "ACME3").worth(usual_prices) == 178_125
+  expect book.doubtful_rows() == [row]
+}
+
+test "a root that's given only cash is valued with no prices at all" {
+  var book = usual_book()
+  book.set_row(row_of("ACME1", "ACME", "5400.00 USD"))
+  expect chain_of(book, "ACME1").ladder(january, no_prices, 0).map(pair => pair.strike) == [42_500]
+
+  (contract, value) = each(("C:40.000", 1_400_000), ("P:40.000", 0), ("P:42.500", 0))
+  symbol = Symbol.parse("ACME1:2027-01-15:{contract}")
+  expect book.adjustments.intrinsic_value(symbol, no_prices) == value
+  expect book.unvalued_chains(no_prices).map(chain => chain.root)
+    == ["ACME", "ACME2", "ACME3", "BOLT", "OLDCO"]
 }

@@ -49,3 +49,15 @@ test "a line that has another fault is refused for that" {
   expect (AdjustmentTable.from_csv("{with_note}\nACME2,BOLT,,40 BOLT") fails e)
     and "{e}" == "deliverable: can't be blank, on line 2"
 }
+
+test "a comma before other words isn't caught, and the header may have any form" {
+  text = "root,underlying,deliverable,100 ACME\nACME2,BOLT,40 BOLT, plus cash"
+  expect AdjustmentTable.from_csv(text).worth("ACME2", usual_prices) == 285_000
+}
+
+test "the refusal counts every column and line, even one that's unused or empty" {
+  text = "note,root,underlying,deliverable,was\n\nx,ACME2,BOLT,40 BOLT,100 ACME"
+  advice = "join the parts with + or move that column"
+  expect (AdjustmentTable.from_csv(text) fails e)
+    and "{e}" == "column 5: this reads as more of the deliverable, so {advice}, on line 3"
+}
