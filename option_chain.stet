@@ -1,4 +1,17 @@
 // Parses a desk's option symbols, and groups them into chains.
+//
+// This file is all that a user sees. In src/, each module imports only from those above it here:
+//   strikes       how a strike is spelled
+//   symbols       how a contract is spelled
+//   money         amounts in tenths of a cent
+//   deliverables  what a contract delivers, read as cash and shares
+//   rows          one row of the desk's table
+//   table_csv     reading rows from CSV
+//   values        worths and intrinsic values
+//   adjustments   the table, and its rule against siblings
+//   chains        one root's contracts
+//   books         all of the desk's chains
+//   protocol      what the feed says on the wire
 
 pub module
 
@@ -11,7 +24,9 @@ import ./src/adjustments
 import ./src/books
 import ./src/chains
 import ./src/deliverables
+import ./src/money
 import ./src/protocol
+import ./src/rows
 import ./src/strikes
 import ./src/symbols
 import ./src/values
@@ -23,9 +38,9 @@ pub type Side = symbols.Side
 pub type Strike = strikes.Strike
 
 pub type AdjustmentTable = adjustments.AdjustmentTable
-pub type Adjustment = adjustments.Adjustment
-pub type Deliverable = adjustments.Deliverable
-pub type Terms = adjustments.Terms
+pub type Adjustment = rows.Adjustment
+pub type Deliverable = deliverables.Deliverable
+pub type Terms = rows.Terms
 pub type TableError = adjustments.TableError
 
 pub type Book = books.Book
@@ -35,7 +50,7 @@ pub type Chain = chains.Chain
 pub type Pair = chains.Pair
 pub type PairCount = chains.PairCount
 
-pub type Money = deliverables.Money
+pub type Money = money.Money
 pub type Prices = values.Prices
 pub type WorthError = values.WorthError
 pub type ValueTooLarge = values.ValueTooLarge

@@ -154,7 +154,8 @@ pub proof fn an_unknown_deliverable_has_no_worth(
 ) {
   claim (adjustments.worth(root, prices) fails :unlisted) == (adjustments.terms(root) is :unlisted)
   claim (adjustments.worth(root, prices) fails :unreadable_deliverable)
-    == (adjustments.terms(root) is :adjusted(row) and not is_readable(row))
+    == (adjustments.terms(root) is :adjusted(row)
+      and not is_readable(row.deliverable, row.underlying))
 }
 
 pub proof fn a_known_deliverable_is_valued_exactly(

@@ -1,22 +1,11 @@
 // The desk's table of adjusted roots, and what it means for any root.
 
 import csv
-import ./deliverables { Money, is_doubtful, names_only_other_shares }
+import ./money { Money }
+import ./rows { Adjustment, Terms, is_doubtful, names_only_other_shares }
 import ./symbols { Root, Symbol }
 import ./table_csv { cells_in, has_stray_comma, is_one_line, read_rows, spells_row }
 import ./values { Prices, ValueTooLarge, WorthError, intrinsic_value_of, worth_of }
-
-// What one contract delivers, in the desk's own words, such as "150 ACME".
-pub type Deliverable = Text where not it.is_blank(), "can't be blank"
-
-// One row of the table. It mustn't opt in to csv.Csv, whose readers let ditto marks hide a row.
-pub data Adjustment { root: Root, underlying: Root, deliverable: Deliverable }
-
-// What a root's contracts are on, and what they deliver.
-pub type Terms =
-  | standard  // The root is its own underlying, and has the usual deliverable.
-  | adjusted(Adjustment)  // If it's adjusted in place, the root is still its own underlying.
-  | unlisted  // The root ends in a digit, but isn't in the table, so its underlying is unknown.
 
 pub type TableError =
   | conflicting_rows(root: Root)

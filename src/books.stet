@@ -1,8 +1,8 @@
 // All of the desk's chains, grouped by underlying.
 
-import ./adjustments { Adjustment, AdjustmentTable, TableError }
+import ./adjustments { AdjustmentTable, TableError }
 import ./chains { Chain }
-import ./deliverables { is_doubtful }
+import ./rows { Adjustment, is_doubtful }
 import ./symbols { Root, Symbol, SymbolError, spelling }
 import ./values { Prices, WorthError }
 

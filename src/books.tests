@@ -1,5 +1,4 @@
 import time { Date }
-import ./adjustments { Adjustment }
 import ./chains { Pair }
 
 const january = Date { year: 2027, month: 1, day: 15 }

@@ -1,8 +1,8 @@
 // The contracts of one root, by expiry and then by strike.
 
 import time { Date }
-import ./adjustments { Terms }
-import ./deliverables { Money }
+import ./money { Money }
+import ./rows { Terms }
 import ./strikes { Strike }
 import ./symbols { Root, Symbol }
 import ./values { Prices, WorthError, distance_from_money, worth_of }

@@ -1,10 +1,10 @@
-// Reads a row's deliverable, such as "40 BOLT + 310.00 USD", as cash and shares.
+// Reads a deliverable, such as "40 BOLT + 310.00 USD", as cash and shares.
 
-import ./adjustments { Adjustment }
+import ./money { Money }
 import ./symbols { Root, is_root_spelling }
 
-// Money in whole tenths of a cent, so 42_500 is $42.50.
-pub type Money = Int where it >= 0
+// What one contract delivers, in the desk's own words, such as "150 ACME".
+pub type Deliverable = Text where not it.is_blank(), "can't be blank"
 
 pub type ShareCount = Int where it >= 0
 
@@ -14,11 +14,11 @@ const cash_name = "USD"
 const max_digits = 12
 
 // The text of each part, with its spaces.
-pub spec fn part_texts(row: Adjustment) -> List<List<u8>> { row.deliverable.bytes.parts('+') }
+pub spec fn part_texts(deliverable: Deliverable) -> List<List<u8>> { deliverable.bytes.parts('+') }
 
-pub spec fn is_readable(row: Adjustment) -> Bool {
-  every text in part_texts(row) {
-    is_part(text) and not (name_in(text) == "USD" and row.underlying == "USD")
+pub spec fn is_readable(deliverable: Deliverable, underlying: Root) -> Bool {
+  every text in part_texts(deliverable) {
+    is_part(text) and not (name_in(text) == "USD" and underlying == "USD")
   }
 }
 
@@ -27,17 +27,10 @@ pub spec fn has_deliverable_form(text: [u8]) -> Bool {
   every part in text.parts('+') { is_part(part) }
 }
 
-// Whether the deliverable is readable and names shares, but never the underlying's.
-pub spec fn is_doubtful(row: Adjustment) -> Bool {
-  is_readable(row)
-    and (any text in part_texts(row) { name_in(text) != "USD" })
-    and every text in part_texts(row) { name_in(text) != row.underlying.bytes }
-}
-
-// Whether these are all of the parts that the row's deliverable spells, in order.
-pub spec fn spells_parts(row: Adjustment, parts: [Part]) -> Bool {
-  parts.size == part_texts(row).size
-    and every at in 0..parts.size { spells_part(part_texts(row)[at], parts[at]) }
+// Whether these are all of the parts that the deliverable spells, in order.
+pub spec fn spells_parts(deliverable: Deliverable, parts: [Part]) -> Bool {
+  parts.size == part_texts(deliverable).size
+    and every at in 0..parts.size { spells_part(part_texts(deliverable)[at], parts[at]) }
 }
 
 spec fn spells_part(text: [u8], part: Part) -> Bool {
@@ -57,7 +50,7 @@ spec fn is_part(text: [u8]) -> Bool {
 // A part's amount is its first word, and its name is all the rest.
 spec fn amount_in(text: [u8]) -> [u8] { text.trim_chars(" ").cut(' ').0 }
 
-spec fn name_in(text: [u8]) -> [u8] {
+pub spec fn name_in(text: [u8]) -> [u8] {
   (text.trim_chars(" ").cut(' ').1 else []).trim_start_chars(" ")
 }
 
@@ -80,16 +73,16 @@ spec fn has_digits(text: [u8], most: Int) -> Bool {
 }
 
 // Returns the parts in the order that they're written, or none if any of them is unreadable.
-internal fn read_parts(row: Adjustment) -> List<Part>? {
-  claim (result is not none) == is_readable(row)
-  claim if result is some(parts) { spells_parts(row, parts) }
+internal fn read_parts(deliverable: Deliverable, underlying: Root) -> List<Part>? {
+  claim (result is not none) == is_readable(deliverable, underlying)
+  claim if result is some(parts) { spells_parts(deliverable, parts) }
 
   var parts = List<Part>()
-  for text in row.deliverable.split('+') {
+  for text in deliverable.split('+') {
     part = try read_part(text)
 
     // Under a company that's named USD, this could as well mean its shares.
-    if part is :cash(_) and row.underlying == cash_name { return none }
+    if part is :cash(_) and underlying == cash_name { return none }
     parts.push(part)
   }
 
@@ -100,14 +93,6 @@ internal fn reads_as_deliverable(text: Str) -> Bool {
   claim result == has_deliverable_form(text)
 
   text.split('+').all(part => read_part(part) is not none)
-}
-
-internal fn names_only_other_shares(row: Adjustment) -> Bool {
-  claim result == is_doubtful(row)
-
-  parts = read_parts(row) else return false
-  parts.any(part => part is :shares(_, _))
-    and not parts.any(part => part is :shares(_, name) and name == row.underlying)
 }
 
 fn read_part(text: Str) -> Part? {

@@ -1,6 +1,4 @@
-fn parts_in(deliverable: Str) -> List<Part>? {
-  read_parts(Adjustment { root: "ACME1", underlying: "ACME", deliverable: Text(deliverable) })
-}
+fn parts_in(deliverable: Str) -> List<Part>? { read_parts(Text(deliverable), "ACME") }
 
 test "a deliverable is read as its parts, in order" {
   expect parts_in("150 ACME") == [:shares(150, "ACME")]
@@ -47,9 +45,7 @@ test "no other blank counts as a space" {
 }
 
 test "USD is unreadable under a company of that name, and only there" {
-  row = Adjustment { root: "USD1", underlying: "USD", deliverable: "5 BOLT" }
-  expect read_parts(row) == [:shares(5, "BOLT")]
-  expect read_parts(Adjustment { ..row, deliverable: each("150 USD", "5 BOLT + 1.50 USD") }) is none
-  expect read_parts(Adjustment { root: "USD", underlying: "BOLT", deliverable: "150 USD" })
-    == [:cash(150_000)]
+  expect read_parts("5 BOLT", "USD") == [:shares(5, "BOLT")]
+  expect read_parts(each("150 USD", "5 BOLT + 1.50 USD"), "USD") is none
+  expect read_parts("150 USD", "BOLT") == [:cash(150_000)]
 }

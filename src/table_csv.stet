@@ -3,8 +3,8 @@
 
 import csv
 import error
-import ./adjustments { Adjustment, Deliverable }
-import ./deliverables { has_deliverable_form, reads_as_deliverable }
+import ./deliverables { Deliverable, has_deliverable_form, reads_as_deliverable }
+import ./rows { Adjustment }
 import ./symbols { Root }
 
 const column_names: List<Text> = ["root", "underlying", "deliverable"]

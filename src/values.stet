@@ -1,7 +1,8 @@
 // What a root's contracts are worth, at the share prices that a program gives.
 
-import ./adjustments { Terms }
-import ./deliverables { Money, Part, is_readable, read_parts, spells_parts }
+import ./deliverables { Part, is_readable, read_parts, spells_parts }
+import ./money { Money }
+import ./rows { Terms }
 import ./strikes { Strike }
 import ./symbols { Root, Symbol }
 
@@ -42,7 +43,8 @@ const strike_multiplier = 100
 pub spec fn delivers(root: Root, terms: Terms, parts: [Part]) -> Bool {
   match terms {
     :standard => parts == [:shares(100, root)]
-    :adjusted(row) => is_readable(row) and spells_parts(row, parts)
+    :adjusted(row) =>
+      is_readable(row.deliverable, row.underlying) and spells_parts(row.deliverable, parts)
     :unlisted => false
   }
 }
@@ -71,7 +73,7 @@ spec fn exact_value(part: Part, prices: Prices) -> Int {
 internal fn worth_of(root: Root, terms: Terms, prices: Prices) -> Money fails WorthError {
   parts: List<Part> = match terms {
     :standard => [:shares(standard_shares, root)]
-    :adjusted(row) => read_parts(row) else fail :unreadable_deliverable
+    :adjusted(row) => read_parts(row.deliverable, row.underlying) else fail :unreadable_deliverable
     :unlisted => fail :unlisted
   }
 

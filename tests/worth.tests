@@ -67,6 +67,7 @@ test "a company named USD doesn't change what cash is worth" {
   expect adjustments.worth("USD", usual_prices) fails :missing_price("USD")
   expect adjustments.worth("ACME2", prices) == 595_000
   expect adjustments.worth("USD1", prices) fails :unreadable_deliverable
+  expect table_with("USD,BOLT,150 USD").worth("USD", prices) == 150_000
 }
 
 test "a worth is exact up to 63 bits, and too large after that" {
