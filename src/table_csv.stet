@@ -1,14 +1,18 @@
-// Reads the rows of the desk's table from CSV. csv.decode would be shorter, but it makes no claim
-// about a record's fields, so no proof could follow a cell to its row.
+// Reads the rows of the desk's table from CSV. csv.decode would be shorter, but it accepts a cell
+// that spans lines, so two ditto marks could hide a row, and it can't tell a stray comma. Nor does
+// it make a claim about a record's fields, so no proof could follow a cell to its row.
 
 import csv
 import error
 import ./deliverables { Deliverable, has_deliverable_form, reads_as_deliverable }
 import ./rows { Adjustment }
-import ./symbols { Root }
+import ./symbols { Root, root_message }
 
 const column_names: List<Text> = ["root", "underlying", "deliverable"]
 const line_breaks = ascii_set("\r\n")
+
+// Where the header has each column that's needed, and how many columns it has in all.
+data Columns { root: Size, underlying: Size, deliverable: Size, count: Size }
 
 // The text's lines of cells, header first, as the csv library defines them, but for blank ones.
 pub spec fn cells_in(text: [u8]) -> List<List<List<u8>>> {
@@ -51,80 +55,82 @@ spec fn filled_lines(text: [u8]) -> List<List<List<u8>>> {
   csv.table_of(text, ',').filter(cells => not is_blank_line(cells))
 }
 
+// Whether the sheet's lines before `end` are sound, and `rows` has just the rows that they spell.
+spec fn spells_rows(sheet: [List<List<u8>>], end: Int, rows: [Adjustment]) -> Bool {
+  1 <= end <= sheet.size
+    and (every at in 0..end { is_one_line(sheet[at]) })
+    and (every at in 1..end { not has_stray_comma(sheet[0], sheet[at]) })
+    and (every at in 1..end {
+      any row in rows { spells_row(sheet, at, row) }
+    })
+    and every row in rows {
+      any at in 1..end { spells_row(sheet, at, row) }
+    }
+}
+
+// Returns the row on each line below the header, in order. It fails at the first bad line.
 internal fn read_rows(text: Str) -> List<Adjustment> fails csv.ParseError | csv.RecordError {
   spec sheet = cells_in(text)
-  claim if succeeds {
-    every cells in sheet { is_one_line(cells) }
-  }
-
-  claim if succeeds {
-    every at in 1..sheet.size { not has_stray_comma(sheet[0], sheet[at]) }
-  }
-
-  claim if succeeds {
-    every at in 1..sheet.size {
-      any row in result { spells_row(sheet, at, row) }
-    }
-  }
-
-  claim if succeeds {
-    every row in result {
-      any at in 1..sheet.size { spells_row(sheet, at, row) }
-    }
-  }
+  claim if succeeds { spells_rows(sheet, sheet.size, result) }
 
   // csv.named_reader would take a line of commas for the header, or refuse it for its length.
   var reader = csv.reader(text, ','), rows = List<Adjustment>()
   header: List<Text> = if next_filled_line(edit reader) { copy reader.row } else { [] }
-  root_at = place_of("root", header, reader.line)
-  underlying_at = place_of("underlying", header, reader.line)
-  deliverable_at = place_of("deliverable", header, reader.line)
+  columns = columns_in(header, reader.line)
 
   spec var done = 1
   while next_filled_line(edit reader) {
-    invariant 1 <= done <= sheet.size and filled_lines(reader.remaining()) == sheet[done..]
-    invariant same_cells(header, sheet[0])
-    invariant every at in 0..done { is_one_line(sheet[at]) }
-    invariant every at in 1..done { not has_stray_comma(sheet[0], sheet[at]) }
-
-    // Each line that's been read has its row.
-    invariant every at in 1..done {
-      any row in rows { spells_row(sheet, at, row) }
-    }
-
-    // Each row came from such a line.
-    invariant every row in rows {
-      any at in 1..done { spells_row(sheet, at, row) }
-    }
+    invariant spells_rows(sheet, done, rows) and same_cells(header, sheet[0])
+    invariant filled_lines(reader.remaining()) == sheet[done..]
 
     prove done < sheet.size and same_cells(reader.row, sheet[done])
+    rows.push(row_in(reader.row, columns, reader.line))
+    prove spells_row(sheet, done, rows[rows.size - 1])
     spec done += 1
-
-    // A comma that's missing, or one that should be in quotes, would move cells to other columns.
-    if reader.row.size != header.size {
-      fail csv.ParseError { line: reader.line, kind: :wrong_cell_count }
-    }
-
-    rows.push(Adjustment {
-      root: root_in(reader.row[root_at], "root", reader.line),
-      underlying: root_in(reader.row[underlying_at], "underlying", reader.line),
-      deliverable: Deliverable.of(reader.row[deliverable_at])
-        else fail refusal("deliverable", reader.line, "can't be blank"),
-    })
-
-    // If a later cell was left off, a comma that's typed for a + leaves the count of cells right.
-    if reader.row.get(deliverable_at + 1) is some(next) and reads_as_deliverable(next) {
-      fail refusal(
-        "column {deliverable_at + 2}",
-        reader.line,
-        "this reads as more of the deliverable, so join the parts with + or move that column",
-      )
-    }
-
-    prove spells_row(sheet, done - 1, rows[rows.size - 1])
   }
 
   rows
+}
+
+fn columns_in(header: [Text], line: Size) -> Columns fails csv.ParseError | csv.RecordError {
+  Columns {
+    root: place_of("root", header, line),
+    underlying: place_of("underlying", header, line),
+    deliverable: place_of("deliverable", header, line),
+    count: header.size,
+  }
+}
+
+fn row_in(cells: [Text], columns: Columns, line: Size) -> Adjustment
+    fails csv.ParseError | csv.RecordError {
+  proved require max(columns.root, max(columns.underlying, columns.deliverable)) < columns.count
+
+  // A comma that's missing, or one that should be in quotes, would move cells to other columns.
+  if cells.size != columns.count { fail csv.ParseError { line, kind: :wrong_cell_count } }
+
+  row = Adjustment {
+    root: Root.of(cells[columns.root]) else fail refusal("root", line, root_message),
+    underlying: Root.of(cells[columns.underlying])
+      else fail refusal("underlying", line, root_message),
+    deliverable: Deliverable.of(cells[columns.deliverable])
+      else fail refusal("deliverable", line, "can't be blank"),
+  }
+
+  // This comes last, since it's only a suspicion, and a fault that's certain is reported first.
+  refuse_stray_comma(cells, columns.deliverable + 1, line)
+  row
+}
+
+// If a later cell was left off, a comma that's typed for a + leaves the count of cells right, and
+// puts the rest of the deliverable in the cell at `place`.
+fn refuse_stray_comma(cells: [Text], place: Size, line: Size) fails csv.RecordError {
+  if cells.get(place) is some(cell) and reads_as_deliverable(cell) {
+    fail refusal(
+      "column {place + 1}",
+      line,
+      "this reads as more of the deliverable, so join the parts with + or move that column",
+    )
+  }
 }
 
 // Returns false if there are no more. A spreadsheet saves a blank row as a line of commas.
@@ -163,14 +169,6 @@ fn place_of(column: Str, header: [Text], line: Size) -> Size
   place = header.find(column) else fail missing_column(column, header, line)
   if header[place + 1..].has(column) { fail csv.ParseError { line, kind: :duplicate_column } }
   place
-}
-
-fn root_in(cell: Str, column: Str, line: Size) -> Root fails csv.RecordError {
-  Root.of(cell) else fail refusal(
-    column,
-    line,
-    "must be a capital letter followed by capital letters and digits",
-  )
 }
 
 fn missing_column(column: Str, header: [Text], line: Size) -> csv.RecordError {
