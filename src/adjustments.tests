@@ -1,6 +1,5 @@
-const split = Adjustment { root: "ACME1", underlying: "ACME", deliverable: "150 ACME" }
-const merger = Adjustment { root: "ACME2", underlying: "BOLT", deliverable: "40 BOLT + 310 USD" }
-const renamed = Adjustment { root: "OLDCO", underlying: "BOLT", deliverable: "25 BOLT" }
+import ../tests/desk { merger, renamed, split }
+
 const in_place = Adjustment { root: "ACME", underlying: "ACME", deliverable: "5400.00 USD" }
 
 test "an adjusted root resolves to the underlying that the table names" {

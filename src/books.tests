@@ -1,16 +1,12 @@
-import time { Date }
 import ./chains { Pair }
-
-const january = Date { year: 2027, month: 1, day: 15 }
-const split = Adjustment { root: "ACME1", underlying: "ACME", deliverable: "150 ACME" }
-const merger = Adjustment { root: "ACME2", underlying: "BOLT", deliverable: "40 BOLT + 310 USD" }
+import ../tests/desk { chain_of, january, merger, roots_under, split }
 
 fn book_of(texts: [Text]) -> Book { Book.of(AdjustmentTable.of([split, merger]), texts) }
 
 test "an adjusted call isn't paired with the put of its underlying or of a sibling" {
   put: Text = "{each("ACME", "ACME2", "ACME3")}:2027-01-15:P:40.000"
   book = book_of(["ACME1:2027-01-15:C:40.000", put])
-  chain = book.chain("ACME1") else panic("ACME1 has a contract")
+  chain = chain_of(book, "ACME1")
   expect chain.terms == :adjusted(split)
   expect chain.pairs(january).map(pair => (pair.call is not none, pair.put)) == [(true, none)]
   expect book.has(Symbol.parse(put))
@@ -35,7 +31,7 @@ test "what doesn't parse is collected in order, with a reason, and the rest is k
 test "a put that's added later joins its call" {
   var book = book_of(["ACME1:2027-01-15:C:40.000"])
   book.add("ACME1:2027-01-15:P:40.000")
-  chain = book.chain("ACME1") else panic("ACME1 has contracts")
+  chain = chain_of(book, "ACME1")
   expect chain.pairs(january).map(pair => pair.call is not none and pair.put is not none) == [true]
 }
 
@@ -43,8 +39,8 @@ test "chains are listed under the underlying that the table names" {
   roots = ["ZED", "ACME2", "ACME9", "ACME1", "ACME3", "ACME"]
   book = book_of(roots.map(root => "{root}:2027-01-15:C:40.000"))
   expect book.underlyings() == ["ACME", "BOLT", "ZED"]
-  expect book.chains_under("ACME").map(chain => chain.root) == ["ACME", "ACME1"]
-  expect book.chains_under("BOLT").map(chain => chain.root) == ["ACME2"]
+  expect roots_under(book, "ACME") == ["ACME", "ACME1"]
+  expect roots_under(book, "BOLT") == ["ACME2"]
   expect book.unlisted_chains().map(chain => chain.root) == ["ACME3", "ACME9"]
   expect book.chains_under(each("ACME1", "ACME3", "OTHER")).is_empty()
 }

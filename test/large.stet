@@ -68,7 +68,7 @@ fn check_many_rows() {
 
   stray = "{text}\nACME1,ACME,1 ACME,{"1 BOLT + ".repeat(1_000_000)}1 USD"
   ensure(refusal_of(() => { _ = AdjustmentTable.from_csv(stray) }).ends_with("on line 1000002"))
-  ensure(refusal_of(() => book.set_row(row_of("ACME", "BOLT"))).contains("while R0's row"))
+  ensure(refusal_of(() => book.set_row(split_row("ACME", "BOLT"))).contains("while R0's row"))
 }
 
 fn refusal_of<E: Shown>(action: fn() fails E) -> Text {
@@ -78,7 +78,7 @@ fn refusal_of<E: Shown>(action: fn() fails E) -> Text {
 
 // Moving a chain away and back 100 times has to take less time than making the book did.
 fn check_giving_rows(companies: Size) {
-  rows = List.filled_by(companies, at => row_of("R{at}X1", "R{at}X"))
+  rows = List.filled_by(companies, at => split_row("R{at}X1", "R{at}X"))
   adjustments = AdjustmentTable.of(rows)
   texts = List.filled_by(whole_market, at => "R{at % companies}X:{january}:C:{strike_text(at)}")
 
@@ -87,11 +87,11 @@ fn check_giving_rows(companies: Size) {
   made = Clock.monotonic()
 
   // Moving a company is the slowest case, since it searches the table for rows that still name it.
-  book.set_row(row_of("R0X1", "BOLT"))
+  book.set_row(split_row("R0X1", "BOLT"))
   for _ in 0..100 {
-    book.set_row(row_of("R0X", "BOLT"))
-    book.set_row(row_of("R0X", "ZED"))
-    book.set_row(row_of("R0X", "R0X"))
+    book.set_row(split_row("R0X", "BOLT"))
+    book.set_row(split_row("R0X", "ZED"))
+    book.set_row(split_row("R0X", "R0X"))
   }
 
   ensure(Clock.monotonic() - made < made - started)
@@ -101,7 +101,7 @@ fn check_giving_rows(companies: Size) {
   )
 }
 
-fn row_of(root: Str, underlying: Str) -> Adjustment {
+fn split_row(root: Str, underlying: Str) -> Adjustment {
   Adjustment { root: Root(root), underlying: Root(underlying), deliverable: "150 {underlying}" }
 }
 

@@ -1,9 +1,17 @@
-// The table, the book and the prices that the tests share.
+// The rows, the table, the book and the prices that the tests share.
 
 import grants
 import option_chain {
   Adjustment, AdjustmentTable, Book, Chain, Deliverable, Money, Prices, QuoteFeed, Root, symbols_in,
 }
+import time { Date }
+
+pub const january = Date { year: 2027, month: 1, day: 15 }
+
+// The usual table's rows.
+pub const split = row_of("ACME1", "ACME", "150 ACME")
+pub const merger = row_of("ACME2", "BOLT", "40 BOLT + 310.00 USD")
+pub const renamed = row_of("OLDCO", "BOLT", "25 BOLT")
 
 pub const usual_prices: Prices = Map.of_pairs([("ACME", 30_000), ("BOLT", 7125)])
 pub const no_prices: Prices = Map()

@@ -6,13 +6,14 @@ import option_chain {
   symbols_in,
 }
 import tasks
+import ./desk { roots_under }
 
 fn subscribe() -> List<Text> { symbols_in(QuoteFeed.subscribe(grants.fake_peer())) }
 
 test "the fake feed has adjusted, unlisted and bad symbols" with option_chain {
   book = Book.of(AdjustmentTable.of(sample_adjustments), subscribe())
-  expect book.chains_under("ACME").map(chain => chain.root) == ["ACME", "ACME1"]
-  expect book.chains_under("BOLT").map(chain => chain.root) == ["ACME2", "BOLT", "OLDCO"]
+  expect roots_under(book, "ACME") == ["ACME", "ACME1"]
+  expect roots_under(book, "BOLT") == ["ACME2", "BOLT", "OLDCO"]
   expect book.unlisted_chains().map(chain => chain.root) == ["ACME3"]
   expect book.rejects.map(reject => reject.reason) == [:bad_expiry]
 }

@@ -2,20 +2,18 @@
 
 import option_chain { Book, Chain, Pair, PairCount, Prices, Root, Strike, Symbol }
 import time { Date }
-import ./desk { no_prices, prices_with, table_with, usual_prices }
+import ./desk { chain_of, january, no_prices, prices_with, table_with, usual_prices }
 
-const january = Date { year: 2027, month: 1, day: 15 }
 const february = Date { year: 2027, month: 2, day: 19 }
 
 // Each contract is a side and a strike, and expires in January.
-fn chain_of(root: Root, contracts: [Str]) -> Chain {
+fn january_chain(root: Root, contracts: [Str]) -> Chain {
   texts = contracts.map(contract => "{root}:{january}:{contract}")
-  book = Book.of(table_with("ACME4,ACME,1 ACME\nACME9,ACME,junk"), texts)
-  book.chain(root) else panic("the root has contracts")
+  chain_of(Book.of(table_with("ACME4,ACME,1 ACME\nACME9,ACME,junk"), texts), root)
 }
 
 fn split_chain() -> Chain {
-  chain_of("ACME1", ["C:60.000", "C:30.000", "C:40.000", "C:42.500", "C:50.000", "P:47.500"])
+  january_chain("ACME1", ["C:60.000", "C:30.000", "C:40.000", "C:42.500", "C:50.000", "P:47.500"])
 }
 
 fn strikes_of(chain: Chain, prices: Prices, count: PairCount) -> List<Strike> {
@@ -51,21 +49,23 @@ test "a root that has no worth gives that reason, whatever the expiry" {
   expect split_chain().ladder(expiry, no_prices, 1) fails :missing_price("ACME")
   expect split_chain()
     .ladder(expiry, prices_with("ACME", Int.max_value()), 1) fails :worth_too_large
-  expect chain_of("ACME3", ["C:1.000"]).ladder(expiry, usual_prices, 1) fails :unlisted
-  expect chain_of("ACME9", ["C:1.000"])
+  expect january_chain("ACME3", ["C:1.000"]).ladder(expiry, usual_prices, 1) fails :unlisted
+  expect january_chain("ACME9", ["C:1.000"])
     .ladder(expiry, usual_prices, 1) fails :unreadable_deliverable
 }
 
 test "the worth isn't rounded to a strike" {
-  chain = chain_of("ACME4", ["C:0.042", "C:0.043"])
+  chain = january_chain("ACME4", ["C:0.042", "C:0.043"])
   expect strikes_of(chain, prices_with("ACME", 4250), 0) == [42]
   expect strikes_of(chain, prices_with("ACME", 4251), 0) == [43]
 }
 
 test "a strike whose cost doesn't fit in 63 bits can be at the money" {
-  chain = chain_of("ACME", ["C:9223372036854775.807"])
+  chain = january_chain("ACME", ["C:9223372036854775.807"])
   expect strikes_of(chain, usual_prices, each(0, Int.max_value())) == [Int.max_value()]
 
-  far = chain_of("ACME4", ["C:92233720368547.757", "C:92233720368547.759", "C:92233720368547.760"])
+  far = january_chain("ACME4", [
+    "C:92233720368547.757", "C:92233720368547.759", "C:92233720368547.760",
+  ])
   expect strikes_of(far, prices_with("ACME", Int.max_value()), 0) == [92_233_720_368_547_759]
 }

@@ -1,7 +1,7 @@
 // Looking up a word that a person typed.
 
 import option_chain
-import ./desk { usual_book }
+import ./desk { roots_under, usual_book }
 
 with option_chain
 
@@ -14,6 +14,6 @@ test "a word that isn't a root with contracts finds nothing, not even the unlist
 
 test "a root finds its chains" {
   book = usual_book()
-  expect book.chains_under("ACME").map(chain => chain.root) == ["ACME", "ACME1"]
+  expect roots_under(book, "ACME") == ["ACME", "ACME1"]
   expect book.chain("ACME3")?.root == "ACME3"
 }

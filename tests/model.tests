@@ -19,19 +19,19 @@ table Expiry | written: Str {
   distant    | "9999-12-31"
 }
 
-table Price | written: Str | tenths: Int {
-  low       | "9.999"      | 9999
-  mid       | "10.000"     | 10_000
-  high      | "100.000"    | 100_000
+table Strike | written: Str | tenths: Int {
+  low        | "9.999"      | 9999
+  mid        | "10.000"     | 10_000
+  high       | "100.000"    | 100_000
 }
 
-data Contract { name: Name, expiry: Expiry, price: Price, is_put: Bool }
+data Contract { name: Name, expiry: Expiry, strike: Strike, is_put: Bool }
 type Line = good(Contract) | damaged(Contract)
 data Row { name: Name, is_under_acme: Bool, shares: u8 }
 
 fn text_of(contract: Contract) -> Text {
   side = if contract.is_put { "P" } else { "C" }
-  "{contract.name.root}:{contract.expiry.written}:{side}:{contract.price.written}"
+  "{contract.name.root}:{contract.expiry.written}:{side}:{contract.strike.written}"
 }
 
 // Keeps the first row for each root, and leaves ACME and BOLT as the underlyings. So those two are
@@ -67,7 +67,7 @@ fn model_lines(rows: [Adjustment], contracts: [Contract]) -> List<Text> {
       model_terms(rows, contract.name).0,
       contract.name.root,
       Int(contract.expiry),
-      Int(contract.price),
+      Int(contract.strike),
       contract.is_put,
     )
   )
@@ -75,7 +75,7 @@ fn model_lines(rows: [Adjustment], contracts: [Contract]) -> List<Text> {
   ordered.dedup()
   ordered.map(contract => {
     (underlying, deliverable) = model_terms(rows, contract.name)
-    place = "{contract.name.root} {contract.expiry.written} {contract.price.tenths}"
+    place = "{contract.name.root} {contract.expiry.written} {contract.strike.tenths}"
     "{underlying} {deliverable} {place} {if contract.is_put { "put" } else { "call" }} {text_of(contract)}"
   })
 }

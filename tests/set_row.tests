@@ -4,14 +4,12 @@ import option_chain {
   Adjustment, AdjustmentTable, Book, Chain, Pair, QuoteFeed, Root, Symbol, TableError,
   UnvaluedChain,
 }
-import time { Date }
 import ./desk {
-  book_with, chain_of, no_prices, roots_under, row_of, table_with, usual_book, usual_prices,
+  book_with, chain_of, january, no_prices, roots_under, row_of, table_with, usual_book,
+  usual_prices,
 }
 
 with option_chain
-
-const january = Date { year: 2027, month: 1, day: 15 }
 
 fn contracts_in(chain: Chain) -> List<Symbol> {
   pairs = chain.expiries().flat_map(expiry => chain.pairs(expiry))

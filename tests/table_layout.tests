@@ -38,7 +38,7 @@ fn columns_of(layout: Layout) -> List<Heading> {
   columns
 }
 
-fn row_of(at: Int, entry: Entry) -> Adjustment {
+fn entry_row(at: Int, entry: Entry) -> Adjustment {
   underlying: Root = if entry.is_under_acme { "ACME" } else { "BOLT" }
   Adjustment { root: Root("ACME{at}"), underlying, deliverable: "150{entry.words}" }
 }
@@ -68,7 +68,7 @@ fn lines_of(entries: [Entry], layout: Layout) -> List<Text> {
   columns = columns_of(layout)
   var lines: List<Text> = [line_of(columns.map(column => "{column.written}"))]
   for at, entry in entries {
-    var cells = columns.map(column => cell_of(column, row_of(at, entry), entry.note))
+    var cells = columns.map(column => cell_of(column, entry_row(at, entry), entry.note))
     for place in 1..cells.size {
       // Anywhere else, a note may read as a deliverable.
       if columns[place - 1] is :deliverable and is_readable(cells[place]) {
@@ -103,7 +103,7 @@ test "a good table is accepted, however it's laid out" (drawn: List<Entry>, layo
 
   adjustments = AdjustmentTable.from_csv(csv_of(lines_of(entries, layout), layout))
   for at, entry in entries {
-    row = row_of(at, entry)
+    row = entry_row(at, entry)
     expect adjustments.terms(row.root) == :adjusted(row)
   }
 }

@@ -1,11 +1,10 @@
 // The chains that a book can't value.
 
-import grants
-import option_chain { Book, QuoteFeed, UnvaluedChain, symbols_in }
-import ./desk { no_prices, prices_with, table_with, usual_prices }
+import option_chain { Book, UnvaluedChain }
+import ./desk { no_prices, prices_with, table_with, usual_book, usual_prices }
 
 test "a book lists just the chains that have no worth" with option_chain {
-  book = Book.of(table_with(), symbols_in(QuoteFeed.subscribe(grants.fake_peer())))
+  book = usual_book()
   expect book.unvalued_chains(Map.of_pairs([("BOLT", 7125)])) == [
     UnvaluedChain { root: "ACME", reason: :missing_price("ACME") },
     UnvaluedChain { root: "ACME1", reason: :missing_price("ACME") },

@@ -6,6 +6,7 @@ import option_chain {
   Adjustment, AdjustmentTable, Book, Money, Prices, Root, Strike, Symbol, ValueTooLarge, WorthError,
 }
 import time { Date }
+import ./desk { january }
 
 // An amount's meaning is none where it's unreadable.
 table Amount | written: Str       | as_shares: Int? | as_cash: Int? {
@@ -29,8 +30,6 @@ type Spaces = Int where 0 <= it <= 2
 data Piece { before: Spaces, amount: Amount, gap: Spaces, name: Name, after: Spaces }
 type Pieces = List<Piece> where 1 <= it.size <= 4
 type Outcome = worth(i128) | refused(WorthError)
-
-const january = Date { year: 2027, month: 1, day: 15 }
 
 fn text_of(piece: Piece) -> Text {
   words = "{piece.amount.written} {" ".repeat(piece.gap)}{piece.name.written}"
