@@ -8,7 +8,7 @@ pub type Root = Text
   where is_root(it), "must be a capital letter followed by capital letters and digits"
 
 // Root's message, for a reader that checks a root itself. A `where` can't name a constant for its
-// message, so the comparison with csv.decode in the tests is what keeps these two the same.
+// message, so tests/csv/decode.tests is what keeps these two the same.
 internal const root_message = "must be a capital letter followed by capital letters and digits"
 
 pub table Side | flag: Char {

@@ -69,7 +69,7 @@ spec fn spells_rows(sheet: [List<List<u8>>], end: Int, rows: [Adjustment]) -> Bo
 }
 
 // Returns the row on each line below the header, in order. It fails at the first bad line.
-internal fn read_rows(text: Str) -> List<Adjustment> fails csv.ParseError | csv.RecordError {
+pub fn read_rows(text: Str) -> List<Adjustment> fails csv.ParseError | csv.RecordError {
   spec sheet = cells_in(text)
   claim if succeeds { spells_rows(sheet, sheet.size, result) }
 

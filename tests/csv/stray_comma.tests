@@ -2,7 +2,8 @@
 
 import csv
 import option_chain { AdjustmentTable }
-import ./desk { usual_prices }
+import ../desk { usual_prices }
+import ../pieces { Pieces, deliverable_of, is_readable }
 
 const with_note = "root,underlying,deliverable,note"
 
@@ -60,4 +61,22 @@ test "the refusal counts every column and line, even one that's unused or empty"
   advice = "join the parts with + or move that column"
   expect (AdjustmentTable.from_csv(text) fails e)
     and "{e}" == "column 5: this reads as more of the deliverable, so {advice}, on line 3"
+}
+
+// The desk leaves off the notes, so each comma's cell has a column to land in.
+test "commas that are typed for + never drop a part" (first: Pieces, rest: List<Pieces>) {
+  cells = ([first] + rest)
+    .map(pieces => deliverable_of(pieces.filter(piece => is_readable(piece))))
+    .filter(cell => not cell.is_empty())
+
+  if cells.size < 2 { return }
+
+  notes = ",note".repeat(cells.size - 1)
+  underlying = each("ACME", "USD")
+  text = each(
+    "root,underlying,deliverable{notes}\nACME1,{underlying},{cells.join(",")}",
+    "deliverable{notes},underlying,root\n{cells.join(",")},{underlying},ACME1",
+  )
+
+  expect AdjustmentTable.from_csv(text) fails csv.RecordError { line: 2, .. }
 }
