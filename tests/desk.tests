@@ -1,4 +1,7 @@
 // The rows, the table, the book and the prices that the tests share.
+//
+// Each subject has a folder here: books, csv, feed and values. The tests of a single module are
+// beside it in src/, and the scripts that run whole programs are in test/.
 
 import grants
 import option_chain {

@@ -1,7 +1,7 @@
 // Looking up a word that a person typed.
 
 import option_chain
-import ./desk { roots_under, usual_book }
+import ../desk { roots_under, usual_book }
 
 with option_chain
 

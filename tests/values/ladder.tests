@@ -2,7 +2,7 @@
 
 import option_chain { Book, Chain, Pair, PairCount, Prices, Root, Strike, Symbol }
 import time { Date }
-import ./desk { chain_of, january, no_prices, prices_with, table_with, usual_prices }
+import ../desk { chain_of, january, no_prices, prices_with, table_with, usual_prices }
 
 const february = Date { year: 2027, month: 2, day: 19 }
 

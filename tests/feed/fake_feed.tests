@@ -6,7 +6,7 @@ import option_chain {
   symbols_in,
 }
 import tasks
-import ./desk { roots_under }
+import ../desk { roots_under }
 
 fn subscribe() -> List<Text> { symbols_in(QuoteFeed.subscribe(grants.fake_peer())) }
 

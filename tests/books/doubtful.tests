@@ -1,7 +1,8 @@
 // The rows whose underlying may be a slip.
 
-import option_chain { AdjustmentTable, Book }
-import ./desk { chain_of, roots_under, row_of, usual_book, usual_prices }
+import option_chain { AdjustmentTable, Book, Root }
+import ../desk { chain_of, roots_under, row_of, usual_book, usual_prices }
+import ../pieces { Pieces, deliverable_of, model_worth }
 
 with option_chain
 
@@ -49,4 +50,16 @@ test "names are compared as they're written, and cash is nobody's shares" {
   var book = usual_book()
   book.set_row(row)
   expect book.doubtful_rows().map(listed => listed.root).has("ACME3") == is_listed
+}
+
+test "a row is doubtful just when its pieces say so" (pieces: Pieces) {
+  underlying: Root = each("ACME", "BOLT", "USD")
+  deliverable = deliverable_of(pieces)
+  names = pieces.filter(piece => piece.name is not :usd).map(piece => Root(piece.name.written))
+  outcome = model_worth(pieces, underlying == "USD", Map())
+  is_doubtful = outcome != :refused(:unreadable_deliverable)
+    and not names.is_empty()
+    and not names.has(underlying)
+  adjustments = AdjustmentTable.of([row_of("ACME1", underlying, deliverable)])
+  expect Book.new(adjustments).doubtful_rows().size == if is_doubtful { 1 } else { 0 }
 }

@@ -4,7 +4,7 @@ import option_chain {
   Adjustment, AdjustmentTable, Book, Chain, Pair, QuoteFeed, Root, Symbol, TableError,
   UnvaluedChain,
 }
-import ./desk {
+import ../desk {
   book_with, chain_of, january, no_prices, roots_under, row_of, table_with, usual_book,
   usual_prices,
 }

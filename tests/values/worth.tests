@@ -1,7 +1,7 @@
 // A root's worth, and the reasons that it may have none.
 
 import option_chain { Money, Prices, Root }
-import ./desk { no_prices, prices_with, table_with, usual_prices }
+import ../desk { no_prices, prices_with, table_with, usual_prices }
 
 fn usual_worth(root: Root) -> Money { table_with().worth(root, usual_prices) }
 

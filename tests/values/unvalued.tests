@@ -1,7 +1,7 @@
 // The chains that a book can't value.
 
 import option_chain { Book, UnvaluedChain }
-import ./desk { no_prices, prices_with, table_with, usual_book, usual_prices }
+import ../desk { no_prices, prices_with, table_with, usual_book, usual_prices }
 
 test "a book lists just the chains that have no worth" with option_chain {
   book = usual_book()

@@ -1,7 +1,7 @@
 // What exercising a contract gains.
 
 import option_chain { Money, Prices, Symbol, ValueTooLarge, WorthError }
-import ./desk { no_prices, prices_with, table_with, usual_prices }
+import ../desk { no_prices, prices_with, table_with, usual_prices }
 
 fn value_of(text: Str, prices: Prices) -> Money {
   table_with("ACME9,ACME,junk").intrinsic_value(Symbol.parse(text), prices)

@@ -1,15 +1,12 @@
-// Builds deliverables from pieces whose meaning is known, and compares the package's answers with
-// plain arithmetic on those pieces.
+// Compares worths, intrinsic values and ladders with plain arithmetic.
 
-import option_chain {
-  Adjustment, AdjustmentTable, Book, Money, Prices, Root, Strike, Symbol, ValueTooLarge,
-}
+import option_chain { AdjustmentTable, Book, Money, Prices, Root, Strike, Symbol, ValueTooLarge }
 import time { Date }
-import ./desk { january }
-import ./pieces { Name, Outcome, Pieces, deliverable_of, model_worth }
+import ../desk { january, row_of }
+import ../pieces { Name, Outcome, Pieces, deliverable_of, model_worth }
 
 fn table_of(underlying: Root, deliverable: Text) -> AdjustmentTable {
-  AdjustmentTable.of([Adjustment { root: "ACME1", underlying, deliverable }])
+  AdjustmentTable.of([row_of("ACME1", underlying, deliverable)])
 }
 
 test "a worth agrees with its pieces" (pieces: Pieces, quotes: List<(Name, Money)>) {
@@ -19,18 +16,6 @@ test "a worth agrees with its pieces" (pieces: Pieces, quotes: List<(Name, Money
   adjustments = table_of(if is_under_usd { "USD" } else { "ACME" }, deliverable)
   outcome = Outcome.worth(adjustments.worth("ACME1", prices)) catch reason { :refused(reason) }
   expect outcome == model_worth(pieces, is_under_usd, prices)
-}
-
-test "a row is doubtful just when its pieces say so" (pieces: Pieces) {
-  underlying: Root = each("ACME", "BOLT", "USD")
-  deliverable = deliverable_of(pieces)
-  names = pieces.filter(piece => piece.name is not :usd).map(piece => Root(piece.name.written))
-  outcome = model_worth(pieces, underlying == "USD", Map())
-  is_doubtful = outcome != :refused(:unreadable_deliverable)
-    and not names.is_empty()
-    and not names.has(underlying)
-  expect Book.new(table_of(underlying, deliverable)).doubtful_rows().size
-    == if is_doubtful { 1 } else { 0 }
 }
 
 // With this table, ACME1's worth is just ACME's price.

@@ -1,5 +1,7 @@
-import ./chains { Pair }
-import ../tests/desk { chain_of, january, merger, roots_under, split }
+// Filing each symbol in its root's chain, and listing the chains.
+
+import option_chain { Adjustment, AdjustmentTable, Book, Pair, Reject, Symbol }
+import ../desk { chain_of, january, merger, roots_under, split }
 
 fn book_of(texts: [Text]) -> Book { Book.of(AdjustmentTable.of([split, merger]), texts) }
 
