@@ -2,7 +2,7 @@
 
 import csv
 import ./money { Money }
-import ./rows { Adjustment, Terms, is_doubtful, names_only_other_shares }
+import ./rows { Adjustment, Terms, is_doubtful, check_is_doubtful }
 import ./symbols { Root, Symbol }
 import ./table_csv { cells_in, has_stray_comma, is_one_line, read_rows, spells_row }
 import ./values { Prices, ValueTooLarge, WorthError, intrinsic_value_of, worth_of }
@@ -252,7 +252,7 @@ internal fn AdjustmentTable.doubtful_rows(self) -> List<Adjustment> {
     result.has(row) == (@terms(row.root) == :adjusted(row) and is_doubtful(row))
   }
 
-  @by_root.values().filter(row => names_only_other_shares(row)).sorted_by(row => row.root)
+  @by_root.values().filter(row => check_is_doubtful(row)).sorted_by(row => row.root)
 }
 
 // Returns what one of the root's contracts delivers: its cash, plus its shares at their prices.

@@ -142,6 +142,8 @@ pub fn Book.chain(self, root: Str) -> read Chain? {
   @chain_of_root(try Root.of(root))
 }
 
+// Does the work of `chain`, which first has to check and copy its text. `has` already has a Root,
+// so it calls this instead.
 fn Book.chain_of_root(self, root: Root) -> read Chain? {
   from self
 

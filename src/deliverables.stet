@@ -89,7 +89,8 @@ internal fn read_parts(deliverable: Deliverable, underlying: Root) -> List<Part>
   parts
 }
 
-internal fn reads_as_deliverable(text: Str) -> Bool {
+// The code for `has_deliverable_form`. It takes any text, such as a cell that's in another column.
+internal fn check_has_deliverable_form(text: Str) -> Bool {
   claim result == has_deliverable_form(text)
 
   text.split('+').all(part => read_part(part) is not none)

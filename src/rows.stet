@@ -19,7 +19,8 @@ pub spec fn is_doubtful(row: Adjustment) -> Bool {
     and every text in part_texts(row.deliverable) { name_in(text) != row.underlying.bytes }
 }
 
-internal fn names_only_other_shares(row: Adjustment) -> Bool {
+// The code for `is_doubtful`.
+internal fn check_is_doubtful(row: Adjustment) -> Bool {
   claim result == is_doubtful(row)
 
   parts = read_parts(row.deliverable, row.underlying) else return false

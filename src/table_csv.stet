@@ -4,7 +4,7 @@
 
 import csv
 import error
-import ./deliverables { Deliverable, has_deliverable_form, reads_as_deliverable }
+import ./deliverables { Deliverable, has_deliverable_form, check_has_deliverable_form }
 import ./rows { Adjustment }
 import ./symbols { Root, root_message }
 
@@ -124,7 +124,7 @@ fn row_in(cells: [Text], columns: Columns, line: Size) -> Adjustment
 // If a later cell was left off, a comma that's typed for a + leaves the count of cells right, and
 // puts the rest of the deliverable in the cell at `place`.
 fn refuse_stray_comma(cells: [Text], place: Size, line: Size) fails csv.RecordError {
-  if cells.get(place) is some(cell) and reads_as_deliverable(cell) {
+  if cells.get(place) is some(cell) and check_has_deliverable_form(cell) {
     fail refusal(
       "column {place + 1}",
       line,
