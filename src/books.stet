@@ -18,14 +18,23 @@ pub type Book {
   pub readonly rejects: List<Reject>,           // in the order that they came
   by_underlying: Map<Root?, Map<Root, Chain>>,  // Unlisted roots are under none.
 }
-  claim every underlying, group in @by_underlying {
+  claim is_filed_by(@adjustments, @by_underlying)
+
+// Whether each chain has the terms and the underlying that the table gives its root, and no chain
+// or group is empty.
+spec fn is_filed_by(
+  adjustments: AdjustmentTable,
+  by_underlying: Map<Root?, Map<Root, Chain>>,
+) -> Bool {
+  every underlying, group in by_underlying {
     not group.is_empty() and every root, chain in group {
       chain.root == root
         and (any symbol: Symbol { chain.has(symbol) })
-        and chain.terms == @adjustments.terms(root)
-        and @adjustments.underlying(root) == underlying
+        and chain.terms == adjustments.terms(root)
+        and adjustments.underlying(root) == underlying
     }
   }
+}
 
 pub fn Book.new(take adjustments: AdjustmentTable) -> Book {
   claim identical(result.adjustments, adjustments) and result.rejects.is_empty()
@@ -106,22 +115,28 @@ pub fn Book.set_row(edit self, row: Adjustment) fails TableError {
   old_underlying = @adjustments.underlying(row.root)
   @adjustments.set_row(row)
 
+  // Without this step and those below, the search is so long that a user's own `stet prove` may
+  // give up on it. test/user.py tries that.
+  prove every root: Root {
+    if root != row.root {
+      @adjustments.terms(root) == (old @adjustments).terms(root)
+        and @adjustments.underlying(root) == (old @adjustments).underlying(root)
+    }
+  }
+
   edit old_group = @by_underlying.get(old_underlying) else return
   var chain = old_group.swap_remove(row.root) else return
   if old_group.is_empty() { @by_underlying.swap_remove(old_underlying) }
 
-  // Without these steps the search is so long that a user's own `stet prove` may give up on it.
-  prove every underlying, others in @by_underlying {
-    not others.is_empty() and every root, other in others {
-      root != row.root
-        and other.root == root
-        and (any symbol: Symbol { other.has(symbol) })
-        and other.terms == @adjustments.terms(root)
-        and @adjustments.underlying(root) == underlying
-    }
-  }
+  // With the root's chain taken out, all the others are filed as they should be.
+  prove every _, others in @by_underlying { not others.has(row.root) }
+  prove is_filed_by(@adjustments, @by_underlying)
 
   chain.set_terms(:adjusted(row))
+
+  // It still has its contracts, so it can go back in.
+  prove any symbol: Symbol { chain.has(symbol) }
+
   edit group = @by_underlying.get_or_insert(row.underlying, Map())
   group[row.root] = chain
 }
