@@ -1,4 +1,5 @@
-// The rules that take more than one call to state, written with the package's public calls.
+// The rules that take more than one call to state, written with the package's public calls, and
+// grouped by subject. A rule about a single call is a claim on its function, in src/.
 
 // The same line in option_chain.stet doesn't reach this file, since the package doesn't import it.
 must be proved
@@ -13,6 +14,8 @@ import ./src/symbols { spelling }
 import ./src/table_csv { cells_in, has_cell }
 import ./src/values { delivers, exact_total, first_unpriced }
 
+// ---- Symbols ----
+
 pub proof fn formatting_undoes_parsing(text: Str) {
   claim if Symbol.parse(text) returns symbol { symbol.text() == text }
 }
@@ -26,6 +29,8 @@ pub proof fn a_root_has_only_capitals_and_digits(root: Root) {
   claim root.size > 0 and 'A' <= root[0] <= 'Z'
   claim every byte in root.bytes { 'A' <= byte <= 'Z' or '0' <= byte <= '9' }
 }
+
+// ---- The table ----
 
 pub proof fn roots_resolve_as_the_table_says(rows: [Adjustment]) {
   claim if AdjustmentTable.of(rows) returns adjustments {
@@ -70,15 +75,7 @@ pub proof fn an_underlying_resolves_to_itself(adjustments: AdjustmentTable, root
   }
 }
 
-// A chain is adjusted just when its own root has a row, whatever its underlying's row says.
-pub proof fn a_chain_has_its_own_deliverable(rows: [Adjustment], texts: [Text], root: Root) {
-  claim if AdjustmentTable.of(rows) returns adjustments
-      and Book.of(adjustments, texts).chain(root) is some(chain) {
-    every row: Adjustment {
-      (chain.terms == :adjusted(row)) == (rows.has(row) and row.root == root)
-    }
-  }
-}
+// ---- Where a contract is filed ----
 
 pub proof fn every_contract_has_its_place(adjustments: AdjustmentTable, texts: [Text], text: Text) {
   require texts.has(text)
@@ -137,6 +134,18 @@ pub spec fn is_among(symbol: Symbol, texts: [Text]) -> Bool {
   any text in texts { text.bytes == spelling(symbol) }
 }
 
+// ---- A chain's deliverable ----
+
+// A chain is adjusted just when its own root has a row, whatever its underlying's row says.
+pub proof fn a_chain_has_its_own_deliverable(rows: [Adjustment], texts: [Text], root: Root) {
+  claim if AdjustmentTable.of(rows) returns adjustments
+      and Book.of(adjustments, texts).chain(root) is some(chain) {
+    every row: Adjustment {
+      (chain.terms == :adjusted(row)) == (rows.has(row) and row.root == root)
+    }
+  }
+}
+
 // Each side's terms are looked up afresh by its own root, and not taken from the chain.
 pub proof fn a_pair_has_one_deliverable(book: Book, root: Root, expiry: Date) {
   claim if book.chain(root) is some(chain) {
@@ -146,6 +155,68 @@ pub proof fn a_pair_has_one_deliverable(book: Book, root: Root, expiry: Date) {
     }
   }
 }
+
+// ---- Finding a chain ----
+
+// A trader finds a chain under one of the companies whose shares it delivers, or else the desk is
+// shown its row.
+pub proof fn no_chain_is_misfiled_in_silence(book: Book, root: Root, parts: [Part]) {
+  require book.chain(root) is not none and delivers(root, book.adjustments.terms(root), parts)
+  require any part in parts { part is :shares(_, _) }
+
+  claim book.doubtful_rows().any(row => row.root == root) or any part in parts {
+    part is :shares(_, name) and book.chains_under(name).any(chain => chain.root == root)
+  }
+}
+
+// A program can look up whatever a person types, and is never shown a chain for another word.
+// This is a plain function, since a proof function only speaks of calls that return, and so can't
+// rule out a panic.
+pub fn any_text_can_be_looked_up(book: Book, text: Str) -> (List<Root>, Root?) {
+  claim never panics
+  claim every root in result.0 {
+    book.adjustments.underlying(root) is some(underlying) and underlying == text
+  }
+
+  claim if result.1 is some(root) { root == text }
+
+  (book.chains_under(text).map(chain => chain.root), book.chain(text)?.root)
+}
+
+// ---- Giving a row ----
+// These two are plain functions, since a claim can't make a call that edits its argument.
+
+// A trader finds the root's chain under the row's underlying alone, with the row's deliverable.
+pub fn a_chain_follows_its_new_row(edit book: Book, row: Adjustment) {
+  claim (book.chain(row.root) is none) == ((old book).chain(row.root) is none)
+  claim if succeeds and book.chain(row.root) is some(chain) {
+    chain.terms == :adjusted(row)
+      and book.underlyings().has(row.underlying)
+      and not book.unlisted_chains().any(listed => listed.root == row.root)
+  }
+
+  claim if succeeds and book.chain(row.root) is not none {
+    every underlying: Root {
+      book.chains_under(underlying).any(listed => listed.root == row.root)
+        == (underlying == row.underlying)
+    }
+  }
+
+  book.set_row(row)
+}
+
+// Whether or not a row is taken, no other root is moved or revalued. Nor is one left under a
+// sibling, since `an_underlying_resolves_to_itself` holds of every table.
+pub fn a_row_harms_no_other_root(edit book: Book, row: Adjustment, root: Root) {
+  require root != row.root
+
+  claim identical(book.chain(root), (old book).chain(root))
+  claim book.adjustments.underlying(root) == (old book).adjustments.underlying(root)
+
+  book.set_row(row)
+}
+
+// ---- Worths ----
 
 pub proof fn an_unknown_deliverable_has_no_worth(
   adjustments: AdjustmentTable,
@@ -198,6 +269,8 @@ pub proof fn a_chain_has_its_roots_worth(book: Book, root: Root, prices: Prices)
   }
 }
 
+// ---- Intrinsic values ----
+
 pub proof fn an_intrinsic_value_is_exact(
   adjustments: AdjustmentTable,
   symbol: Symbol,
@@ -232,6 +305,8 @@ pub proof fn no_intrinsic_value_is_inflated(
   }
 }
 
+// ---- Ladders ----
+
 // A ladder never shows another chain's pair, or hides a strike between two that it shows.
 pub proof fn a_ladder_has_no_gap(chain: Chain, expiry: Date, prices: Prices, count: PairCount) {
   claim if chain.ladder(expiry, prices, count) returns ladder {
@@ -262,59 +337,4 @@ pub proof fn a_ladder_never_misses_the_money(
       (100 * pair.strike - worth).abs() <= (100 * strike - worth).abs()
     }
   }
-}
-
-// A trader finds the root's chain under the row's underlying alone, with the row's deliverable.
-pub fn a_chain_follows_its_new_row(edit book: Book, row: Adjustment) {
-  claim (book.chain(row.root) is none) == ((old book).chain(row.root) is none)
-  claim if succeeds and book.chain(row.root) is some(chain) {
-    chain.terms == :adjusted(row)
-      and book.underlyings().has(row.underlying)
-      and not book.unlisted_chains().any(listed => listed.root == row.root)
-  }
-
-  claim if succeeds and book.chain(row.root) is not none {
-    every underlying: Root {
-      book.chains_under(underlying).any(listed => listed.root == row.root)
-        == (underlying == row.underlying)
-    }
-  }
-
-  book.set_row(row)
-}
-
-// Whether or not a row is taken, no other root is moved or revalued, or left under a sibling.
-pub fn a_row_harms_no_other_root(edit book: Book, row: Adjustment, root: Root) {
-  require root != row.root
-
-  claim identical(book.chain(root), (old book).chain(root))
-  claim book.adjustments.underlying(root) == (old book).adjustments.underlying(root)
-  claim if book.adjustments.underlying(root) is some(underlying) {
-    book.adjustments.underlying(underlying) == underlying
-  }
-
-  book.set_row(row)
-}
-
-// A trader finds a chain under one of the companies whose shares it delivers, or else the desk is
-// shown its row.
-pub proof fn no_chain_is_misfiled_in_silence(book: Book, root: Root, parts: [Part]) {
-  require book.chain(root) is not none and delivers(root, book.adjustments.terms(root), parts)
-  require any part in parts { part is :shares(_, _) }
-
-  claim book.doubtful_rows().any(row => row.root == root) or any part in parts {
-    part is :shares(_, name) and book.chains_under(name).any(chain => chain.root == root)
-  }
-}
-
-// A program can look up whatever a person types, and is never shown a chain for another word.
-pub fn any_text_can_be_looked_up(book: Book, text: Str) -> (List<Root>, Root?) {
-  claim never panics
-  claim every root in result.0 {
-    book.adjustments.underlying(root) is some(underlying) and underlying == text
-  }
-
-  claim if result.1 is some(root) { root == text }
-
-  (book.chains_under(text).map(chain => chain.root), book.chain(text)?.root)
 }
