@@ -17,22 +17,25 @@ None.
 11. A book lists every doubtful row of its table, and no other.
 
 ## Other rules
-**Symbols**
+**Symbols and chains**
 - A strike may be zero, and an expiry may be any real date, even a past one.
 - Symbols aren't trimmed or put in capitals, and a blank line from the feed is rejected like any bad symbol.
 - A symbol that's listed twice is one contract. A bad one that's listed twice is rejected twice.
+- Underlyings, chains and rows are listed by name, expiries earliest first, pairs lowest strike first, and rejects as they came. A root gets no chain until it has a contract.
 
 **The table**
-- A table may repeat a row exactly.
-- Its CSV may have other columns, but the three that it needs can't be repeated. Lines that are empty or only commas are skipped, even above the header.
+- A table may repeat a row exactly. Other rows may name a root that's adjusted in place as their underlying.
+- Its CSV may have other columns, but the three that it needs can't be repeated. Lines that are empty or only commas are skipped, even above the header. Every other line needs as many cells as the header.
+- A cell in quotes may have commas and doubled quotes. Only a row that doesn't come from CSV may have a deliverable of several lines.
 - A cell that spans lines, or one that a stray comma made, is refused by a `csv.RecordError` that gives its column by number, from 1. A line that isn't valid CSV, as when a quote is never closed or a CR is outside quotes, is refused for that instead.
-- A stray comma is reported only if its line has no other fault. The header isn't searched for one.
-- A book refuses a row just when a table with that row, in place of the root's old one, would be refused, so rows that have no contracts count too. Only a book says `:move_is_blocked`. A whole table with the same rows says `:underlying_is_adjusted`, and names a row that was left behind.
-- A book's row can be replaced, but to take one away, make a new book.
+- A stray comma is reported only if its line has no other fault. The header isn't searched for one. The cell counts whether or not it's quoted, and a `USD` part in it is always cash.
+- A book refuses a row just when a table with that row, in place of the root's old one, would be refused, so rows that have no contracts count too. Only a book says `:move_is_blocked`, and it names the first by root of the rows in the way. A whole table with the same rows says `:underlying_is_adjusted`, and names a row that was left behind.
 
-**Deliverables**
+**Deliverables and values**
 - Only U+0020 is a space, so a tab or a line break makes a deliverable unreadable. An amount may have leading zeros, which count toward its twelve digits.
-- Every name of shares needs a price, even if its amount is 0. Such a name also counts in deciding whether a row is doubtful.
+- A standard root delivers 100 shares of its own name. A name is taken as it's written, and never looked up through the table, both for its price and in deciding whether a row is doubtful.
+- A name of shares counts even if its amount is 0. If several lack a price, the first is given.
+- A root that has no worth has no ladder and no intrinsic values, even those that would fit. Otherwise, its ladder is empty at an expiry that its chain lacks.
 
 **The feed**
 - Its lines end in LF or CR LF, and anything after `END` is ignored. Bytes that aren't UTF-8 show as U+FFFD in that line's reject.

@@ -1,6 +1,12 @@
 // Parses a desk's option symbols, and groups them into chains.
-//
-// This file is all that a user sees. In src/, each module imports only from those above it here:
+
+pub module
+
+must be proved
+must not panic
+must terminate
+
+// To read src/, go down this list. Each module imports only from those above it.
 //   strikes       how a strike is spelled
 //   symbols       how a contract is spelled
 //   money         amounts in tenths of a cent
@@ -12,12 +18,6 @@
 //   chains        one root's contracts
 //   books         all of the desk's chains
 //   protocol      what the feed says on the wire
-
-pub module
-
-must be proved
-must not panic
-must terminate
 
 import grants
 import ./src/adjustments
