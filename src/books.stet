@@ -250,6 +250,7 @@ pub fn Book.unvalued_chains(self, prices: Prices) -> List<UnvaluedChain> {
       roots[..at].has(entry.root) and entry.reason == why_no_worth(@adjustments, entry.root, prices)
     }
 
+    // No root that lacks a worth has been passed over.
     invariant every done in roots[..at] {
       if why_no_worth(@adjustments, done, prices) is not none {
         any entry in unvalued { entry.root == done }
